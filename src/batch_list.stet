@@ -1,0 +1,78 @@
+// The list of boxes and batches that the sample is drawn from.
+import csv
+import sha256
+import unicode
+
+// These limits keep a page of picks inside one datagram.
+const max_name_size = 40
+const max_batch_size = 1_000_000
+
+pub type Name = Text
+  where 1 <= it.size <= max_name_size and not it.chars.any(c => c.is_unsafe_to_print())
+
+pub type BatchSize = Int where 0 <= it <= max_batch_size
+
+// The SHA-256 of a batch list's file.
+pub type Fingerprint = [u8; 32]
+
+// One stack of ballots. `box` is an index into the list's `boxes`.
+pub data Batch { box: Size, name: Name, size: BatchSize }
+
+pub type BatchList {
+  pub readonly fingerprint: Fingerprint,
+  pub readonly boxes: List<Name> = [],  // in the order that the file first names them
+  pub readonly batches: List<Batch> = [],
+  pub readonly ballot_count: Size = 0,
+}
+  claim @ballot_count == @batches.sum(batch => batch.size)
+
+pub table Mistake | message: Str {
+  bad_name        | "a name takes 1 to 40 bytes, and no control characters"
+  bad_size        | "a batch holds a whole number of ballots, from 0 to 1000000"
+  respelled_box   | "an earlier line spells this box's name differently"
+  repeated_batch  | "an earlier line has the same box and batch"
+}
+
+pub data BadLine { line: Size, mistake: Mistake }
+
+pub BadLine is Shown {
+  fn text(self) -> Text { "line {@line}: {@mistake.message}" }
+}
+
+data Row { box: Text, batch: Text, ballots: Text }
+Row is csv.Csv
+
+// Reads CSV that has the columns box, batch and ballots.
+pub fn parse(text: Str) -> BatchList {
+  var list = BatchList { fingerprint: sha256.sha256(text) }
+  var box_indexes = Map<Text, Size>(), listed = Set<(Size, Text)>()
+  var reader = csv.named_reader(text, ',')
+  while reader.next() {
+    row = reader.decode<Row>()
+    line = reader.line
+    box_name = parse_name(row.box) else fail BadLine { line, mistake: :bad_name }
+    name = parse_name(row.batch) else fail BadLine { line, mistake: :bad_name }
+    size = parse_size(row.ballots) else fail BadLine { line, mistake: :bad_size }
+
+    // If "a1" and "A1" counted as two boxes, two teams could be sent to the same one.
+    box = box_indexes.get_or_insert(unicode.name_key(box_name), list.boxes.size)
+    if box == list.boxes.size { list.boxes.push(box_name) }
+    if list.boxes[box] != box_name { fail BadLine { line, mistake: :respelled_box } }
+    if not listed.add((box, unicode.name_key(name))) {
+      fail BadLine { line, mistake: :repeated_batch }
+    }
+
+    list.add(Batch { box, name, size })
+  }
+
+  list
+}
+
+fn parse_name(cell: Str) -> Name? { Name.of(unicode.trim(cell)) }
+
+fn parse_size(cell: Str) -> BatchSize? { BatchSize.of(try cell.trim().parse_digits(10)) }
+
+fn BatchList.add(edit self, take batch: Batch) {
+  @ballot_count += batch.size
+  @batches.push(batch)
+}

@@ -1,0 +1,70 @@
+// A UDP server that tells audit teams which ballots to pull. README.md describes its protocol.
+import cli
+import codec
+import io
+import net
+import serving
+import system
+import tasks
+import server/config
+import ./batch_list { BatchList }
+import ./protocol
+import ./replies
+
+const max_list_bytes = 16 << 20
+
+data Options is cli.Cli {
+  listen: net.Address,  // where handhelds and observers send their requests
+  batches: cli.File,    // the batch list, as CSV with the columns box, batch and ballots
+}
+
+data Datagram { sender: net.Peer, bytes: List<u8> }
+
+fn load_list(file: Path) -> BatchList {
+  batch_list.parse(io.read_text(file, max_list_bytes)) catch e {
+    fail config.exit_error(2, "can't use the batch list: {system.unquoted_line("{e}")}")
+  }
+}
+
+fn next_datagram(socket: net.Socket) -> tasks.Next<Datagram> {
+  var bytes = List<u8>()
+  match Udp.receive(socket, edit bytes, protocol.max_datagram_size) {
+    :ok(_, sender) => :ok(Datagram { sender, bytes })
+    :refused | :timed_out => :not_yet
+    :closed | :canceled | :malformed => :done
+  }
+}
+
+fn handle_datagram(socket: net.Socket, list: BatchList, datagram: Datagram) {
+  reply = replies.reply_to(list, datagram.bytes) else return
+  _ = Udp.reply(socket, datagram.sender, reply)  // If it's lost, the client asks again.
+}
+
+// Answers requests until the process is told to stop.
+fn serve(socket: net.Socket, list: BatchList) {
+  was_told_to_stop = tasks.cancel_when(
+    () => {
+      tasks.workers<Datagram>(
+        limits: tasks.request_limits,
+        () => next_datagram(socket),
+        datagram => handle_datagram(socket, list, datagram),
+      )
+      tasks.is_canceled()
+    },
+    () => { _ = Signal.wait_for_term() },
+  )
+  if not was_told_to_stop { fail config.exit_error(1, "the socket failed") }
+}
+
+// The exit code is 2 for a bad option or batch list, and 1 for any other failure.
+fn main() {
+  options = cli.read<Options>("ballots")
+  list = load_list(options.batches.path())
+
+  _serving = serving.begin()
+  socket = net.listen_udp(options.listen.host, options.listen.port)
+  port = LocalPort.of_socket(socket) else panic("a UDP socket that's open has a port")
+  Console.line("batch list {system.unquoted_line(codec.hex(list.fingerprint))}")
+  Console.line("listening on {options.listen.line_with_port(port)}")
+  serve(socket, list)
+}
