@@ -1,7 +1,9 @@
-// The list of boxes and batches that the sample is drawn from.
+// The list of boxes and batches that the sample is drawn from. Ballots are numbered from 1, through
+// the batches in the order that they're listed, and from the top of each stack to its bottom.
 import csv
 import sha256
 import unicode
+import ./stacks { Directions }
 
 // These limits keep a page of picks inside one datagram.
 const max_name_size = 40
@@ -23,8 +25,14 @@ pub type BatchList {
   pub readonly boxes: List<Name> = [],  // in the order that the file first names them
   pub readonly batches: List<Batch> = [],
   pub readonly ballot_count: Size = 0,
+  starts: List<Size> = [],  // the number of ballots before each batch
 }
   claim @ballot_count == @batches.sum(batch => batch.size)
+  claim @starts.size == @batches.size
+  claim every at, start in @starts { start == @batches[..at].sum(batch => batch.size) }
+
+// Where a ballot is. `box` and `batch` are indexes into the list, and `position` is from the top.
+pub data Location { box: Size, batch: Size, position: Int, directions: Directions }
 
 pub table Mistake | message: Str {
   bad_name        | "a name takes 1 to 40 bytes, and no control characters"
@@ -73,6 +81,27 @@ fn parse_name(cell: Str) -> Name? { Name.of(unicode.trim(cell)) }
 fn parse_size(cell: Str) -> BatchSize? { BatchSize.of(try cell.trim().parse_digits(10)) }
 
 fn BatchList.add(edit self, take batch: Batch) {
+  @starts.push(@ballot_count)
   @ballot_count += batch.size
   @batches.push(batch)
+}
+
+// Whether someone who goes to a location and follows its directions finds this ballot.
+pub spec fn BatchList.leads_to(self, location: Location, ballot: Int) -> Bool {
+  batch = @batches.get(location.batch) else return false
+  location.box == batch.box
+    and 1 <= location.position <= batch.size
+    and @batches[..location.batch].sum(earlier => earlier.size) + location.position == ballot
+    and location.directions == stacks.directions_to(location.position, batch.size)
+}
+
+pub fn BatchList.locate(self, ballot: Int) -> Location {
+  require 1 <= ballot <= @ballot_count
+  claim @leads_to(result, ballot)
+
+  index = @starts.partition_point(start => start < ballot) - 1
+  batch = @batches[index]
+  position = ballot - @starts[index]
+  directions = stacks.directions_to(position, batch.size)
+  Location { box: batch.box, batch: index, position, directions }
 }

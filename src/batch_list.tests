@@ -44,3 +44,20 @@ expect parse(with_header("A,x,5\nB,x,5\nA,X,6\n")) fails BadLine {
 expect parse(with_header("A,1,5\na,2,5\n")) fails BadLine { line: 3, mistake: :respelled_box }
 expect parse("box,batch\nA,1\n") fails csv.RecordError { column: "ballots", .. }
 expect parse(with_header("A,1\n")) fails csv.ParseError { line: 2, .. }
+
+test "ballots are numbered through the batches, past any that are empty" (sizes: List<u8>) {
+  var rows = ""
+  for at, size in sizes { rows.add("box {at % 3},{at},{size % 5}\n") }
+  list = parse(with_header(rows))
+
+  var ballot = 0
+  for at, size in sizes {
+    for position in 1..=Int(size % 5) {
+      ballot += 1
+      location = list.locate(ballot)
+      expect (location.box, location.batch, location.position) == (at % 3, at, position)
+    }
+  }
+
+  expect ballot == list.ballot_count
+}
