@@ -7,15 +7,19 @@ import serving
 import system
 import tasks
 import server/config
+import ./audit { Audit }
 import ./batch_list { BatchList }
 import ./protocol
 import ./replies
+import ./sample { SampleSize, Seed }
 
 const max_list_bytes = 16 << 20
 
 data Options is cli.Cli {
   listen: net.Address,  // where handhelds and observers send their requests
   batches: cli.File,    // the batch list, as CSV with the columns box, batch and ballots
+  seed: Seed,           // the digits that were rolled in public
+  sample: SampleSize,   // how many ballots to pull
 }
 
 data Datagram { sender: net.Peer, bytes: List<u8> }
@@ -35,19 +39,19 @@ fn next_datagram(socket: net.Socket) -> tasks.Next<Datagram> {
   }
 }
 
-fn handle_datagram(socket: net.Socket, list: BatchList, datagram: Datagram) {
-  reply = replies.reply_to(list, datagram.bytes) else return
+fn handle_datagram(socket: net.Socket, audit: Audit, datagram: Datagram) {
+  reply = replies.reply_to(audit, datagram.bytes) else return
   _ = Udp.reply(socket, datagram.sender, reply)  // If it's lost, the client asks again.
 }
 
 // Answers requests until the process is told to stop.
-fn serve(socket: net.Socket, list: BatchList) {
+fn serve(socket: net.Socket, audit: Audit) {
   was_told_to_stop = tasks.cancel_when(
     () => {
       tasks.workers<Datagram>(
         limits: tasks.request_limits,
         () => next_datagram(socket),
-        datagram => handle_datagram(socket, list, datagram),
+        datagram => handle_datagram(socket, audit, datagram),
       )
       tasks.is_canceled()
     },
@@ -60,11 +64,17 @@ fn serve(socket: net.Socket, list: BatchList) {
 fn main() {
   options = cli.read<Options>("ballots")
   list = load_list(options.batches.path())
+  if options.sample > list.ballot_count {
+    fail config.exit_error(2, "--sample is more than the list's {list.ballot_count} ballots")
+  }
+
+  var audit = Audit(list, options.seed)
+  audit.add_round(options.sample)
 
   _serving = serving.begin()
   socket = net.listen_udp(options.listen.host, options.listen.port)
   port = LocalPort.of_socket(socket) else panic("a UDP socket that's open has a port")
-  Console.line("batch list {system.unquoted_line(codec.hex(list.fingerprint))}")
+  Console.line("batch list {system.unquoted_line(codec.hex(audit.list.fingerprint))}")
   Console.line("listening on {options.listen.line_with_port(port)}")
-  serve(socket, list)
+  serve(socket, audit)
 }

@@ -1,6 +1,8 @@
 // These tests run the real main on a simulated network, disk and clock.
 import sha256
-import server/scenarios { checkpoint, send_sigterm, start, udp_connect_to, write_bytes, write_file }
+import server/scenarios {
+  checkpoint, run_command, send_sigterm, start, udp_connect_to, write_bytes, write_file,
+}
 
 with scenarios
 
@@ -14,10 +16,17 @@ const batches = """
 
 fn fingerprint(file: Str) -> Text { codec.hex(sha256.sha256(file)) }
 
-fn with_server(scene: fn()) {
+const dice = "3546311556112163624615351222"
+
+fn arguments(size: Int, seed: Str = dice) -> Text {
+  "--listen 127.0.0.1:8090 --batches batches.csv --seed {seed} --sample {size}"
+}
+
+fn with_server(size: Int = 12, scene: fn()) {
+  command_line = arguments(size)
   scenarios.run(
     main,
-    settings: ["--listen", "127.0.0.1:8090", "--batches", "batches.csv"],
+    settings: command_line.words().list(),
     files: [("batches.csv", batches)],
     scene,
   )
@@ -30,8 +39,8 @@ fn send(client: Str, datagram: [u8]) -> Text {
 }
 
 // Sends a padded request that's tagged t1, and returns the reply with spaces for its tabs.
-fn ask(verb: Str, arguments: Str = "", client: Str = "client", list: Str = batches) -> Text {
-  request = "{verb} t1 {fingerprint(list)} {arguments}"
+fn ask(verb: Str, rest: Str = "", client: Str = "client", list: Str = batches) -> Text {
+  request = "{verb} t1 {fingerprint(list)} {rest}"
   send(client, request.pad_end(protocol.max_datagram_size)).replace("\t", " ").trim_end()
 }
 
@@ -42,19 +51,65 @@ test "INFO describes the audit" {
       boxes 3
       batches 4
       ballots 876
+      seed {dice}
+      sample 12
       """
+  })
+}
+
+test "PICK shows each step from the seed to the ballot" {
+  with_server(40, () => {
+    expect ask("PICK", "32") == """
+      OK t1
+      pick 32
+      draw 33
+      input {dice},33
+      sha256 641a2bfe36b0a94305504c95f777868f1ecf81a34ee2ecd920f4cf71d9fdd55e
+      ballots 876
+      ballot 251
+      box North
+      batch 2
+      before 200
+      size 176
+      position 51
+      count top 51
+      """
+    expect ask("PICK", "1").contains("box West\nbatch 1\nbefore 676\nsize 200\nposition 64\n")
+    expect ask("PICK", "2").contains("position 180\ncount bottom 21")
+  })
+}
+
+test "PICK shows only the picks that are in the sample" {
+  with_server(() => {
+    expect ask("PICK", "12").starts_with("OK")
+    for number in ["0", "13"] { expect ask("PICK", number) == "ERR t1 no_such_pick" }
+  })
+}
+
+test "a request that's smaller than its answer is told to add padding" {
+  with_server(() => {
+    request = "PICK t1 {fingerprint(batches)} 1"
+    answer = send("client", request.pad_end(1400))
+    expect send("client", request.pad_end(answer.size)) == answer
+    expect send("client", request.pad_end(answer.size - 1)) == "ERR\tt1\tneeds_padding\n"
   })
 }
 
 test "a request based on a different batch list is refused" {
   with_server(() => {
-    expect ask("INFO", list: batches.replace("176", "177")) == "ERR t1 wrong_list"
+    other = batches.replace("176", "177")
+    expect ask("INFO", list: other) == "ERR t1 wrong_list"
+    expect ask("PICK", "1", list: other) == "ERR t1 wrong_list"
   })
 }
 
 test "a malformed request is refused" {
   with_server(() => {
     expect ask("INFO", "extra") == "ERR t1 bad_request"
+    for rest in ["", "-1", "one", "1 2", "9".repeat(30)] {
+      expect ask("PICK", rest) == "ERR t1 bad_request"
+    }
+
     for list in ["", "abcd", "z".repeat(64)] {
       expect send("client", "INFO t1 {list}".pad_end(100)) == "ERR\tt1\tbad_request\n"
     }
@@ -82,6 +137,16 @@ test "the server doesn't start with a bad batch list, and says which line is wro
     start([])
     expect since.exit_codes() == [2]
     expect since.was_logged("line 6: an earlier line has the same box and batch")
+  })
+}
+
+test "the server doesn't start with a bad seed or sample size" {
+  with_server(() => {
+    send_sigterm()
+    expect run_command(arguments(12, seed: "12x4")).exit_code == 2
+    expect run_command(arguments(0)).exit_code == 2
+    too_many = run_command(arguments(877))
+    expect too_many.exit_code == 2 and too_many.stderr.contains("the list's 876 ballots")
   })
 }
 

@@ -9,7 +9,7 @@ pub const max_datagram_size = 1400
 // the answer to a newer request.
 pub type Tag = Text where 1 <= it.size <= 16 and it.bytes.all(b => b.is_letter() or b.is_digit())
 
-pub type Question = info
+pub type Question = info | pick(number: Int)
 
 // `list` is the batch list that the client is working from.
 pub data Request { list: Fingerprint, question: Question }
@@ -17,7 +17,7 @@ pub data Request { list: Fingerprint, question: Question }
 // `request` is none if what follows the tag is malformed.
 pub data Envelope { tag: Tag, request: Request? }
 
-pub type Refusal = bad_request | wrong_list | needs_padding
+pub type Refusal = bad_request | wrong_list | no_such_pick | needs_padding
 
 // Each line of an answer is a list of fields, and the first says what the others are.
 pub type Line = List<Text>
@@ -28,13 +28,14 @@ pub type Reply = answer(List<Line>) | refusal(Refusal)
 // can't be tricked into answering each other forever.
 pub fn parse(datagram: [u8]) -> Envelope? {
   words = (try datagram.utf8()).words().list()
-  ["INFO", tag, ..] = words[..] else return none
+  ["INFO" | "PICK", tag, ..] = words[..] else return none
   Envelope { tag: try Tag.of(tag), request: parse_request(words) }
 }
 
 fn parse_request(words: [Str]) -> Request? {
   question: Question = match words {
     ["INFO", _, _] => :info
+    ["PICK", _, _, number] => :pick(try number.parse_digits(10))
     else => return none
   }
 

@@ -1,16 +1,18 @@
 // Works out the reply to a datagram. Nothing here changes any state, so a request that's lost,
 // repeated or late does no harm.
-import ./batch_list { BatchList }
+import codec
+import ./audit { Audit }
 import ./protocol { Line, Reply, Request }
+import ./sample
 
 // Returns none if nothing should be sent.
-pub fn reply_to(list: BatchList, datagram: [u8]) -> Text? uses nothing {
+pub fn reply_to(audit: Audit, datagram: [u8]) -> Text? uses nothing {
   // A sender's address can be forged, so larger replies could be used to flood someone else.
   claim if result is some(reply) { reply.size <= datagram.size }
 
   envelope = try protocol.parse(datagram)
   reply: Reply = if envelope.request is some(request) {
-    answer(list, request)
+    answer(audit, request)
   } else {
     :refusal(:bad_request)
   }
@@ -21,20 +23,45 @@ pub fn reply_to(list: BatchList, datagram: [u8]) -> Text? uses nothing {
   if hint.size <= datagram.size { hint } else { none }
 }
 
-fn answer(list: BatchList, request: Request) -> Reply {
+fn answer(audit: Audit, request: Request) -> Reply {
   // A request is refused as the wrong list's exactly when it's based on a different one.
-  claim (result is :refusal(:wrong_list)) == (request.list != list.fingerprint)
+  claim (result is :refusal(:wrong_list)) == (request.list != audit.list.fingerprint)
 
-  if request.list != list.fingerprint { return :refusal(:wrong_list) }
+  if request.list != audit.list.fingerprint { return :refusal(:wrong_list) }
   match request.question {
-    :info => :answer(summary(list))
+    :info => :answer(summary(audit))
+    :pick(number) if 1 <= number <= audit.sample.picks.size => :answer(derivation(audit, number))
+    :pick(_) => :refusal(:no_such_pick)
   }
 }
 
-fn summary(list: BatchList) -> List<Line> {
+fn summary(audit: Audit) -> List<Line> {
   [
-    ["boxes", "{list.boxes.size}"],
-    ["batches", "{list.batches.size}"],
-    ["ballots", "{list.ballot_count}"],
+    ["boxes", "{audit.list.boxes.size}"],
+    ["batches", "{audit.list.batches.size}"],
+    ["ballots", "{audit.list.ballot_count}"],
+    ["seed", audit.sample.seed],
+    ["sample", "{audit.sample.picks.size}"],
+  ]
+}
+
+// Each step from the seed to a ballot's place, so that an observer can repeat them.
+fn derivation(audit: Audit, number: Int) -> List<Line> {
+  pick = audit.sample.picks[number - 1]
+  location = audit.list.locate(pick.ballot)
+  batch = audit.list.batches[location.batch]
+  [
+    ["pick", "{number}"],
+    ["draw", "{pick.draw}"],
+    ["input", sample.hash_input(audit.sample.seed, pick.draw)],
+    ["sha256", codec.hex(sample.hash_of(audit.sample.seed, pick.draw))],
+    ["ballots", "{audit.list.ballot_count}"],
+    ["ballot", "{pick.ballot}"],
+    ["box", audit.list.boxes[location.box]],
+    ["batch", batch.name],
+    ["before", "{pick.ballot - location.position}"],
+    ["size", "{batch.size}"],
+    ["position", "{location.position}"],
+    ["count", location.directions.end.name, "{location.directions.count}"],
   ]
 }
