@@ -1,0 +1,58 @@
+import ./stacks
+
+// A pull from a stack of 10.
+fn pull_at(round: Size, pick: Size, box: Size, batch: Size = 0, position: Int = 1) -> Pull {
+  directions = stacks.directions_to(position, 10)
+  Pull { round, pick, location: Location { box, batch, position, directions } }
+}
+
+// Adds a round with a pick for each item of `boxes`.
+fn Teams.add_boxes(edit self, boxes: [Size]) {
+  done = @routes.sum(route => route.size)
+  round = @rounds + 1
+  @add_round(List.filled_by(boxes.size, at => pull_at(round, done + at + 1, boxes[at])))
+}
+
+fn Teams.boxes(self) -> List<List<Size>> {
+  @routes.map(route => route.map(pull => pull.location.box))
+}
+
+test "the fullest boxes are given out first, to whichever team has the least to do" {
+  var teams = Teams(2)
+  teams.add_boxes([3, 0, 3, 1, 2, 3, 2])
+  expect teams.boxes() == [[1, 3, 3, 3], [0, 2, 2]]
+}
+
+test "a box stays with its team, and new boxes go to the teams that have less in that round" {
+  var teams = Teams(2)
+  teams.add_boxes([0, 0, 0, 1])
+  teams.add_boxes([1, 1, 2, 3])
+  expect teams.boxes() == [[0, 0, 0, 2, 3], [1, 1, 1]]
+}
+
+test "small rounds don't all go to the first team" {
+  var teams = Teams(3)
+  for box in 0..4 { teams.add_boxes([box]) }
+  expect teams.boxes() == [[0, 3], [1], [2]]
+}
+
+test "a team finishes each stack in turn, counting inward from each end" {
+  var teams = Teams(1)
+  places = [(1, 2), (0, 7), (0, 5), (0, 10), (0, 1)]
+  teams.add_round(List.filled_by(5, at => pull_at(1, at + 1, 0, places[at].0, places[at].1)))
+  expect teams.routes[0].map(pull => (pull.location.batch, pull.location.position))
+    == [(0, 1), (0, 5), (0, 10), (0, 7), (1, 2)]
+}
+
+test "in the first round, no team has more than one box's picks over another" (
+  drawn: List<u8>,
+  count: u8,
+) {
+  boxes = drawn.map(number => Size(number % 16))
+  var teams = Teams(Int(count % 5) + 1)
+  teams.add_boxes(boxes)
+
+  fullest_box = boxes.map(box => boxes.count(other => other == box)).max() else return
+  expect teams.routes.sum(route => route.size) == boxes.size
+  expect teams.routes.all(a => teams.routes.all(b => a.size - b.size <= fullest_box))
+}
