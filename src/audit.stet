@@ -1,19 +1,64 @@
-// One audit: a batch list, and the sample that's been drawn from it so far.
+// One audit: a batch list, the sample that's been drawn from it so far, and who pulls each pick.
 import ./batch_list { BatchList }
 import ./sample { Sample, SampleSize, Seed }
+import ./teams { Pull, TeamCount, Teams }
 
-pub type Audit { pub readonly list: BatchList, pub readonly sample: Sample }
-  claim @sample.ballot_count == @list.ballot_count
+pub type Audit {
+  pub readonly list: BatchList,
+  pub readonly sample: Sample,
+  pub readonly teams: Teams,
+  pub readonly round_sizes: List<SampleSize> = [],  // the size of the whole sample after each round
+}
+  claim @sample.ballot_count == @list.ballot_count and @teams.rounds == @round_sizes.size
+  // Each pick is assigned exactly once, and nothing else is.
+  claim every pick: Int {
+    teams.times_assigned(@teams.routes, pick) == if 1 <= pick <= @sample.picks.size { 1 } else { 0 }
+  }
+  // A team is always sent to the ballot that was drawn.
+  claim every route in @teams.routes {
+    every pull in route {
+      1 <= pull.pick <= @sample.picks.size
+        and @list.leads_to(pull.location, @sample.picks[pull.pick - 1].ballot)
+    }
+  }
 
-pub fn Audit.new(take list: BatchList, seed: Seed) -> Audit {
+pub fn Audit.new(take list: BatchList, seed: Seed, team_count: TeamCount) -> Audit {
   require list.ballot_count >= 1
 
-  Audit { sample: Sample(seed, list.ballot_count), list }
+  Audit { sample: Sample(seed, list.ballot_count), teams: Teams(team_count), list }
 }
 
 // Enlarges the sample to `size` picks in all.
-pub fn Audit.add_round(edit self, size: SampleSize) {
+pub fn Audit.add_round(edit self, size: SampleSize) uses nothing {
   require @sample.picks.size < size <= @list.ballot_count
+  claim @sample.picks.size == size
 
+  // Every earlier pick keeps its number, its team and its place in that team's route.
+  claim (old @sample.picks).is_prefix_of(@sample.picks)
+  claim @teams.routes.size == (old @teams.routes).size
+  claim every team, route in old @teams.routes { route.is_prefix_of(@teams.routes[team]) }
+
+  earlier = @sample.picks.size
   @sample.enlarge(size)
+  @round_sizes.push(size)
+
+  var pulls = List<Pull>()
+  for index in earlier..size {
+    invariant every pick: Int {
+      pulls.count(pull => pull.pick == pick) == if earlier < pick <= index { 1 } else { 0 }
+    }
+
+    invariant every pull in pulls {
+      1 <= pull.pick <= size and @list.leads_to(pull.location, @sample.picks[pull.pick - 1].ballot)
+    }
+
+    location = @list.locate(@sample.picks[index].ballot)
+    pulls.push(Pull { round: @round_sizes.size, pick: index + 1, location })
+  }
+
+  @teams.add_round(pulls)
+}
+
+pub fn Audit.round_of(self, pick: Int) -> Int {
+  @round_sizes.partition_point(size => size < pick) + 1
 }

@@ -12,6 +12,7 @@ import ./batch_list { BatchList }
 import ./protocol
 import ./replies
 import ./sample { SampleSize, Seed }
+import ./teams { TeamCount }
 
 const max_list_bytes = 16 << 20
 
@@ -20,6 +21,7 @@ data Options is cli.Cli {
   batches: cli.File,    // the batch list, as CSV with the columns box, batch and ballots
   seed: Seed,           // the digits that were rolled in public
   sample: SampleSize,   // how many ballots to pull
+  teams: TeamCount,     // how many teams pull them
 }
 
 data Datagram { sender: net.Peer, bytes: List<u8> }
@@ -68,7 +70,7 @@ fn main() {
     fail config.exit_error(2, "--sample is more than the list's {list.ballot_count} ballots")
   }
 
-  var audit = Audit(list, options.seed)
+  var audit = Audit(list, options.seed, options.teams)
   audit.add_round(options.sample)
 
   _serving = serving.begin()

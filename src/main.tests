@@ -18,8 +18,8 @@ fn fingerprint(file: Str) -> Text { codec.hex(sha256.sha256(file)) }
 
 const dice = "3546311556112163624615351222"
 
-fn arguments(size: Int, seed: Str = dice) -> Text {
-  "--listen 127.0.0.1:8090 --batches batches.csv --seed {seed} --sample {size}"
+fn arguments(size: Int, seed: Str = dice, team_count: Int = 2) -> Text {
+  "--listen 127.0.0.1:8090 --batches batches.csv --seed {seed} --sample {size} --teams {team_count}"
 }
 
 fn with_server(size: Int = 12, scene: fn()) {
@@ -53,6 +53,8 @@ test "INFO describes the audit" {
       ballots 876
       seed {dice}
       sample 12
+      rounds 1
+      teams 2
       """
   })
 }
@@ -73,6 +75,8 @@ test "PICK shows each step from the seed to the ballot" {
       size 176
       position 51
       count top 51
+      round 1
+      team 1
       """
     expect ask("PICK", "1").contains("box West\nbatch 1\nbefore 676\nsize 200\nposition 64\n")
     expect ask("PICK", "2").contains("position 180\ncount bottom 21")
@@ -140,11 +144,12 @@ test "the server doesn't start with a bad batch list, and says which line is wro
   })
 }
 
-test "the server doesn't start with a bad seed or sample size" {
+test "the server doesn't start with a bad seed, sample size or number of teams" {
   with_server(() => {
     send_sigterm()
     expect run_command(arguments(12, seed: "12x4")).exit_code == 2
     expect run_command(arguments(0)).exit_code == 2
+    expect run_command(arguments(12, team_count: 0)).exit_code == 2
     too_many = run_command(arguments(877))
     expect too_many.exit_code == 2 and too_many.stderr.contains("the list's 876 ballots")
   })

@@ -42,6 +42,8 @@ fn summary(audit: Audit) -> List<Line> {
     ["ballots", "{audit.list.ballot_count}"],
     ["seed", audit.sample.seed],
     ["sample", "{audit.sample.picks.size}"],
+    ["rounds", "{audit.round_sizes.size}"],
+    ["teams", "{audit.teams.routes.size}"],
   ]
 }
 
@@ -50,6 +52,7 @@ fn derivation(audit: Audit, number: Int) -> List<Line> {
   pick = audit.sample.picks[number - 1]
   location = audit.list.locate(pick.ballot)
   batch = audit.list.batches[location.batch]
+  team = audit.teams.owners.get(location.box) else panic("every box with a pick has an owner")
   [
     ["pick", "{number}"],
     ["draw", "{pick.draw}"],
@@ -63,5 +66,7 @@ fn derivation(audit: Audit, number: Int) -> List<Line> {
     ["size", "{batch.size}"],
     ["position", "{location.position}"],
     ["count", location.directions.end.name, "{location.directions.count}"],
+    ["round", "{audit.round_of(number)}"],
+    ["team", "{team + 1}"],
   ]
 }
