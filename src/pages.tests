@@ -1,0 +1,62 @@
+import ./batch_list { Location }
+import ./sample { SampleSize, Seed }
+import ./stacks
+import ./teams { TeamCount }
+
+// A route that makes this many pulls from each box in turn.
+fn route_of(pulls_per_box: [Int], round: Size = 1) -> List<Pull> {
+  var route = List<Pull>()
+  for box, count in pulls_per_box {
+    location = Location { box, batch: box, position: 1, directions: stacks.directions_to(1, 1) }
+    route.grow_by(count, Pull { round, pick: 1, location })
+  }
+
+  route
+}
+
+expect page_end(route_of([4, 6, 1]), 0) == 10
+expect page_end(route_of([4, 7]), 0) == 4
+expect page_end(route_of([25, 2]), 10) == 20
+expect page_end(route_of([25, 2]), 20) == 27
+expect page_end([], 0) == 0
+
+test "a box is closed at the end of a round, even if the next round begins with it" {
+  route = route_of([2]) + route_of([2], round: 2)
+  expect List.filled_by(4, at => closes_box(route, at)) == [false, true, false, true]
+}
+
+fn audit_of(
+  rounds: [SampleSize],
+  seed: Seed = "1",
+  team_count: TeamCount = 2,
+  last_size: Int = 50,
+) -> Audit {
+  list = batch_list.parse("box,batch,ballots\nA,1,50\nB,1,50\nC,1,{last_size}")
+  var audit = Audit(list, seed, team_count)
+  for size in rounds { audit.add_round(size) }
+  audit
+}
+
+test "every bookmark still works after the sample is enlarged" {
+  (before, after) = (audit_of([30]), audit_of([30, 90]))
+  for team, route in before.teams.routes {
+    for done in 0..=route.size {
+      expect pulls_done(after, team, bookmark(before, team, done)) == done
+    }
+  }
+}
+
+test "a bookmark doesn't work for another team, or in another audit" {
+  mark = bookmark(audit_of([30]), 0, 3)
+  expect pulls_done(audit_of([30]), 1, mark) is none
+  expect pulls_done(audit_of([31]), 0, mark) is none
+  expect pulls_done(audit_of([30], seed: "2"), 0, mark) is none
+  expect pulls_done(audit_of([30], team_count: 3), 0, mark) is none
+  expect pulls_done(audit_of([30], last_size: 51), 0, mark) is none
+}
+
+test "a bookmark that's been altered doesn't work" {
+  audit = audit_of([30])
+  check = bookmark(audit, 0, 3)[1..]
+  expect pulls_done(audit, 0, each("3", "0", "-", "4{check}", "0{check}", "999{check}")) is none
+}
