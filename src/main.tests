@@ -1,5 +1,6 @@
 // These tests run the real main on a simulated network, disk and clock.
 import sha256
+import tasks
 import server/scenarios {
   checkpoint, run_command, send_sigterm, start, udp_connect_to, write_bytes, write_file,
 }
@@ -42,6 +43,23 @@ fn send(client: Str, datagram: [u8]) -> Text {
 fn ask(verb: Str, rest: Str = "", client: Str = "client", list: Str = batches) -> Text {
   request = "{verb} t1 {fingerprint(list)} {rest}"
   send(client, request.pad_end(protocol.max_datagram_size)).replace("\t", " ").trim_end()
+}
+
+// Follows a team's pages to the end. Returns its `pull` lines, and its last bookmark.
+fn walk(team: Int, from: Str = "start", client: Str = "client") -> (List<Text>, Text) {
+  var pulls = List<Text>(), bookmark = copy from
+  loop {
+    reply = ask("NEXT", "{team} {bookmark}", client)
+    ["OK t1", _, ..] = reply.lines()[..] else panic("the page was refused")
+    page = reply.lines().filter(line => line.starts_with("pull "))
+    if page.is_empty() { return (pulls, bookmark) }
+    for line in page { pulls.push(line) }
+    bookmark = reply.words().last() else panic("a page ends with a bookmark")
+  }
+}
+
+fn pick_numbers(pulls: [Text]) -> List<Int> {
+  pulls.map(line => line.words().get(1)?.to_int() else panic("a pull begins with its pick"))
 }
 
 test "INFO describes the audit" {
@@ -90,6 +108,66 @@ test "PICK shows only the picks that are in the sample" {
   })
 }
 
+test "NEXT gives a team its picks box by box, and says when to close each box" {
+  with_server(() => {
+    expect ask("NEXT", "2 start") == """
+      OK t1
+      progress 0 6
+      pull 6 South 1 300 72 top 72 keep
+      pull 8 South 1 300 235 bottom 66 keep
+      pull 11 South 1 300 220 bottom 81 close
+      pull 1 West 1 200 64 top 64 keep
+      pull 9 West 1 200 85 top 85 keep
+      pull 4 West 1 200 113 bottom 88 close
+      next 6-9ac82452
+      """
+  })
+}
+
+test "teams that ask at the same time get each pick exactly once between them" {
+  with_server(40, () => {
+    routes = simulate(only: [], () => tasks.map_index(2, at => walk(at + 1, client: "team-{at}").0))
+    expect pick_numbers(routes.join([])).sorted() == List.filled_by(40, at => at + 1)
+  })
+}
+
+test "an observer is told the same team and place as the handheld" {
+  with_server(40, () => {
+    for team in 1..=2 {
+      for line in walk(team).0 {
+        [_, pick, box, batch, size, position, end, count, _] =
+          line.words().list()[..] else panic("a pull has nine fields")
+        derivation = ask("PICK", pick)
+        expect derivation.contains("box {box}\nbatch {batch}\n")
+        expect derivation.ends_with(
+          "size {size}\nposition {position}\ncount {end} {count}\nround 1\nteam {team}"
+        )
+      }
+    }
+  })
+}
+
+test "a handheld that lost a reply gets the same page when it asks again" {
+  with_server(40, () => {
+    first = ask("NEXT", "1 start")
+    _ = walk(1)
+    expect ask("NEXT", "1 start", client: "spare handheld") == first
+  })
+}
+
+test "a team that has no picks gets an empty page" {
+  with_server(1, () => {
+    expect ask("NEXT", "2 start") == "OK t1\nprogress 0 0\nnext start"
+  })
+}
+
+test "NEXT refuses an unknown team, and another team's bookmark" {
+  with_server(() => {
+    for team in [0, 3] { expect ask("NEXT", "{team} start") == "ERR t1 no_such_team" }
+    expect ask("NEXT", "2 {walk(1).1}") == "ERR t1 bad_bookmark"
+  })
+}
+
 test "a request that's smaller than its answer is told to add padding" {
   with_server(() => {
     request = "PICK t1 {fingerprint(batches)} 1"
@@ -104,12 +182,14 @@ test "a request based on a different batch list is refused" {
     other = batches.replace("176", "177")
     expect ask("INFO", list: other) == "ERR t1 wrong_list"
     expect ask("PICK", "1", list: other) == "ERR t1 wrong_list"
+    expect ask("NEXT", "1 start", list: other) == "ERR t1 wrong_list"
   })
 }
 
 test "a malformed request is refused" {
   with_server(() => {
     expect ask("INFO", "extra") == "ERR t1 bad_request"
+    expect ask("NEXT", "1") == "ERR t1 bad_request"
     for rest in ["", "-1", "one", "1 2", "9".repeat(30)] {
       expect ask("PICK", rest) == "ERR t1 bad_request"
     }

@@ -9,7 +9,7 @@ pub const max_datagram_size = 1400
 // the answer to a newer request.
 pub type Tag = Text where 1 <= it.size <= 16 and it.bytes.all(b => b.is_letter() or b.is_digit())
 
-pub type Question = info | pick(number: Int)
+pub type Question = info | pick(number: Int) | next(team: Int, bookmark: Text)
 
 // `list` is the batch list that the client is working from.
 pub data Request { list: Fingerprint, question: Question }
@@ -17,7 +17,13 @@ pub data Request { list: Fingerprint, question: Question }
 // `request` is none if what follows the tag is malformed.
 pub data Envelope { tag: Tag, request: Request? }
 
-pub type Refusal = bad_request | wrong_list | no_such_pick | needs_padding
+pub type Refusal =
+  | bad_request
+  | wrong_list
+  | no_such_pick
+  | no_such_team
+  | bad_bookmark
+  | needs_padding
 
 // Each line of an answer is a list of fields, and the first says what the others are.
 pub type Line = List<Text>
@@ -28,7 +34,7 @@ pub type Reply = answer(List<Line>) | refusal(Refusal)
 // can't be tricked into answering each other forever.
 pub fn parse(datagram: [u8]) -> Envelope? {
   words = (try datagram.utf8()).words().list()
-  ["INFO" | "PICK", tag, ..] = words[..] else return none
+  ["INFO" | "PICK" | "NEXT", tag, ..] = words[..] else return none
   Envelope { tag: try Tag.of(tag), request: parse_request(words) }
 }
 
@@ -36,6 +42,7 @@ fn parse_request(words: [Str]) -> Request? {
   question: Question = match words {
     ["INFO", _, _] => :info
     ["PICK", _, _, number] => :pick(try number.parse_digits(10))
+    ["NEXT", _, _, team, bookmark] => :next(try team.parse_digits(10), bookmark)
     else => return none
   }
 

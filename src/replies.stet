@@ -2,6 +2,7 @@
 // repeated or late does no harm.
 import codec
 import ./audit { Audit }
+import ./pages
 import ./protocol { Line, Reply, Request }
 import ./sample
 
@@ -32,6 +33,11 @@ fn answer(audit: Audit, request: Request) -> Reply {
     :info => :answer(summary(audit))
     :pick(number) if 1 <= number <= audit.sample.picks.size => :answer(derivation(audit, number))
     :pick(_) => :refusal(:no_such_pick)
+    :next(team, bookmark) if 1 <= team <= audit.teams.routes.size => {
+      done = pages.pulls_done(audit, team - 1, bookmark) else return :refusal(:bad_bookmark)
+      :answer(page(audit, team - 1, done))
+    }
+    :next(_, _) => :refusal(:no_such_team)
   }
 }
 
@@ -69,4 +75,28 @@ fn derivation(audit: Audit, number: Int) -> List<Line> {
     ["round", "{audit.round_of(number)}"],
     ["team", "{team + 1}"],
   ]
+}
+
+fn page(audit: Audit, team: Size, done: Size) -> List<Line> {
+  route = audit.teams.routes[team]
+  end = pages.page_end(route, done)
+  var lines: List<Line> = [["progress", "{done}", "{route.size}"]]
+  for at in done..end {
+    location = route[at].location
+    batch = audit.list.batches[location.batch]
+    lines.push([
+      "pull",
+      "{route[at].pick}",
+      audit.list.boxes[location.box],
+      batch.name,
+      "{batch.size}",
+      "{location.position}",
+      location.directions.end.name,
+      "{location.directions.count}",
+      if pages.closes_box(route, at) { "close" } else { "keep" },
+    ])
+  }
+
+  lines.push(["next", pages.bookmark(audit, team, end)])
+  lines
 }
