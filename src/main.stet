@@ -7,12 +7,14 @@ import serving
 import system
 import tasks
 import server/config
+import server/saved_state
 import ./audit { Audit }
 import ./batch_list { BatchList }
 import ./protocol
 import ./replies
 import ./sample { SampleSize, Seed }
 import ./teams { TeamCount }
+import ./terms { Terms, database }
 
 const max_list_bytes = 16 << 20
 
@@ -20,8 +22,9 @@ data Options is cli.Cli {
   listen: net.Address,  // where handhelds and observers send their requests
   batches: cli.File,    // the batch list, as CSV with the columns box, batch and ballots
   seed: Seed,           // the digits that were rolled in public
-  sample: SampleSize,   // how many ballots to pull
+  sample: SampleSize,   // how many ballots to pull in all. Raise it to add a round
   teams: TeamCount,     // how many teams pull them
+  data: cli.File,       // the folder that remembers this audit
 }
 
 data Datagram { sender: net.Peer, bytes: List<u8> }
@@ -62,7 +65,21 @@ fn serve(socket: net.Socket, audit: Audit) {
   if not was_told_to_stop { fail config.exit_error(1, "the socket failed") }
 }
 
-// The exit code is 2 for a bad option or batch list, and 1 for any other failure.
+// Saves this run's terms before any pick is given out, and then draws every round so far.
+fn resume_audit(take list: BatchList, options: Options) -> Audit {
+  wanted = Terms { list: list.fingerprint, seed: options.seed, team_count: options.teams }
+  round_sizes = terms.save(wanted, options.sample) catch terms.Conflict(conflict) {
+    fail config.exit_error(2, "{conflict}. A new audit needs a new --data folder.")
+  }
+
+  var audit = Audit(list, options.seed, options.teams)
+  for size in round_sizes { audit.add_round(size) }
+
+  audit
+}
+
+// The exit code is 2 for a bad option or batch list, 3 if the data is in use, 4 if it's damaged,
+// and 1 for any other failure.
 fn main() {
   options = cli.read<Options>("ballots")
   list = load_list(options.batches.path())
@@ -70,13 +87,18 @@ fn main() {
     fail config.exit_error(2, "--sample is more than the list's {list.ballot_count} ballots")
   }
 
-  var audit = Audit(list, options.seed, options.teams)
-  audit.add_round(options.sample)
-
+  // This comes before the save, so that a server which can't listen doesn't commit to a round.
   _serving = serving.begin()
   socket = net.listen_udp(options.listen.host, options.listen.port)
   port = LocalPort.of_socket(socket) else panic("a UDP socket that's open has a port")
-  Console.line("batch list {system.unquoted_line(codec.hex(audit.list.fingerprint))}")
-  Console.line("listening on {options.listen.line_with_port(port)}")
-  serve(socket, audit)
+
+  with saved_state.Store = database.open_in(options.data.path()) {
+    database.upkeep().run(() => {
+      audit = resume_audit(list, options)
+      Console.line("batch list {system.unquoted_line(codec.hex(audit.list.fingerprint))}")
+      Console.line("round {audit.round_sizes.size}, with {audit.sample.picks.size} picks in all")
+      Console.line("listening on {options.listen.line_with_port(port)}")
+      serve(socket, audit)
+    })
+  }
 }

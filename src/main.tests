@@ -2,7 +2,7 @@
 import sha256
 import tasks
 import server/scenarios {
-  checkpoint, run_command, send_sigterm, start, udp_connect_to, write_bytes, write_file,
+  checkpoint, power_loss, run_command, send_sigterm, start, udp_connect_to, write_bytes, write_file,
 }
 
 with scenarios
@@ -20,7 +20,8 @@ fn fingerprint(file: Str) -> Text { codec.hex(sha256.sha256(file)) }
 const dice = "3546311556112163624615351222"
 
 fn arguments(size: Int, seed: Str = dice, team_count: Int = 2) -> Text {
-  "--listen 127.0.0.1:8090 --batches batches.csv --seed {seed} --sample {size} --teams {team_count}"
+  places = "--listen 127.0.0.1:8090 --batches batches.csv --data data"
+  "{places} --seed {seed} --sample {size} --teams {team_count}"
 }
 
 fn with_server(size: Int = 12, scene: fn()) {
@@ -232,6 +233,86 @@ test "the server doesn't start with a bad seed, sample size or number of teams" 
     expect run_command(arguments(12, team_count: 0)).exit_code == 2
     too_many = run_command(arguments(877))
     expect too_many.exit_code == 2 and too_many.stderr.contains("the list's 876 ballots")
+  })
+}
+
+// Stops the server if it's running, and starts it with these arguments.
+fn restart(command_line: Str) { start(command_line.words().map(word => copy word)) }
+
+test "enlarging the sample keeps each team's picks, and a handheld goes on from its bookmark" {
+  with_server(() => {
+    (earlier, bookmark) = walk(1)
+    first_pick = ask("PICK", "1")
+
+    restart(arguments(40))
+    expect ask("INFO").contains("sample 40\nrounds 2")
+    expect ask("PICK", "1") == first_pick
+    (added, _) = walk(1, from: bookmark)
+    expect not added.is_empty() and pick_numbers(added).all(pick => pick > 12)
+    expect walk(1).0 == earlier + added
+    expect pick_numbers(walk(1).0 + walk(2).0).sorted() == List.filled_by(40, at => at + 1)
+  })
+}
+
+test "after a power failure, every team has the same route as before" {
+  with_server(() => {
+    restart(arguments(40))
+    routes = (walk(1), walk(2))
+    power_loss()
+    start([])
+    expect (walk(1), walk(2)) == routes
+    expect ask("INFO").contains("rounds 2")
+  })
+}
+
+test "the server doesn't start on terms that would change an earlier pick" {
+  with_server(() => {
+    route = walk(1)
+    send_sigterm()
+    for (command_line, reason) in [
+      (arguments(40, seed: "1"), "seed is {dice}"),
+      (arguments(40, team_count: 3), "has 2 teams"),
+      (arguments(11), "already has 12 picks"),
+    ] {
+      refused = run_command(command_line)
+      expect refused.exit_code == 2 and refused.stderr.contains(reason)
+    }
+
+    write_file("batches.csv", batches.replace("176", "177"))
+    refused = run_command(arguments(40))
+    expect refused.exit_code == 2 and refused.stderr.contains("a different batch list")
+
+    write_file("batches.csv", batches)
+    restart(arguments(12))
+    expect walk(1) == route
+  })
+}
+
+test "a second server that can't start doesn't add a round" {
+  with_server(() => {
+    expect run_command(arguments(40).replace("8090", "8091")).exit_code == 3
+    restart(arguments(12))
+    expect ask("INFO").contains("sample 12\nrounds 1")
+  })
+}
+
+test "whatever fails while the sample is enlarged, no pick that was given out moves" {
+  with_server(() => {
+    (first_round, _) = walk(1)
+    page = simulate(() => {
+      restart(arguments(20))
+      ask("NEXT", "1 start")
+    })
+
+    power_loss()
+    restart(arguments(40))
+    (route, _) = walk(1)
+    expect route[..first_round.size] == first_round
+    for at, pull in page.lines().filter(line => line.starts_with("pull ")) {
+      expect route[at] == pull
+    }
+
+    expect page == "" or ask("INFO").contains("rounds 3")
   })
 }
 

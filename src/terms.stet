@@ -1,0 +1,73 @@
+// What's saved: the terms that an audit was started with, and the size of each round. Every pick
+// and route follows from these, so a restart can't change one that a team has already been given.
+import server/rules
+import server/saved_state
+import server/store
+import ./batch_list { Fingerprint }
+import ./sample { SampleSize, Seed }
+import ./teams { TeamCount }
+
+pub data Terms { list: Fingerprint, seed: Seed, team_count: TeamCount }
+
+// `round_sizes` is the size of the whole sample after each round.
+pub type State { terms: Terms? = none, round_sizes: List<SampleSize> = [] }
+
+pub State is store.Tables
+
+pub State is saved_state.Stored {
+  fn rules(before: State, after: State, edit tx: saved_state.Tx) {
+    tx.guard_rule(
+      "an audit's terms never change",
+      before.terms is none or after.terms == before.terms,
+    )
+    keeps_rounds = after.round_sizes.first_items(before.round_sizes.size) == before.round_sizes
+    tx.guard_rule("a round is never changed or removed", keeps_rounds)
+  }
+}
+
+pub const database = saved_state.Database<State>.new()
+
+pub type Conflict =
+  | other_list
+  | other_seed(Seed)
+  | other_team_count(TeamCount)
+  | smaller_sample(SampleSize)
+
+pub Conflict is Shown {
+  fn text(self) -> LogLine {
+    match self {
+      :other_list => "the saved audit has a different batch list"
+      :other_seed(seed) => "the saved audit's seed is {seed}"
+      :other_team_count(count) => "the saved audit has {count} teams"
+      :smaller_sample(size) => "the saved audit already has {size} picks, and a sample can't shrink"
+    }
+  }
+}
+
+// Begins an audit, or goes on with the saved one. A larger sample adds a round.
+fn State.agree_to(edit self, terms: Terms, size: SampleSize) fails Conflict {
+  // It's refused exactly when it would change or take away an earlier pick.
+  spec keeps_terms = old @terms is none or old @terms == terms
+  claim succeeds == (keeps_terms and size >= ((old @round_sizes).last() else 0))
+  claim if succeeds { @terms == terms and @round_sizes.last() == size }
+  claim (old @round_sizes).is_prefix_of(@round_sizes)
+
+  if @terms is some(saved) {
+    if terms.list != saved.list { fail :other_list }
+    if terms.seed != saved.seed { fail :other_seed(saved.seed) }
+    if terms.team_count != saved.team_count { fail :other_team_count(saved.team_count) }
+  }
+
+  if @round_sizes.last() is some(latest) and size < latest { fail :smaller_sample(latest) }
+
+  @terms = terms
+  if @round_sizes.last() != size { @round_sizes.push(size) }
+}
+
+// Returns the size of each round, once they're all on disk.
+pub fn save(terms: Terms, size: SampleSize) -> List<SampleSize> {
+  database.change(rules.no_caller(), (state, _) => {
+    state.agree_to(terms, size)
+    copy state.round_sizes
+  })
+}
