@@ -1,0 +1,126 @@
+#!/usr/bin/env python3
+"""Runs the built server at its largest sizes, with several handhelds at once, and compares what
+they're told with picks that are worked out here from README.md's description."""
+import bisect
+import contextlib
+import hashlib
+import itertools
+import os
+import socket
+import subprocess
+import time
+from concurrent.futures import ThreadPoolExecutor
+
+SEED = "0123456789" * 10
+ADDRESS = ("127.0.0.1", int(os.environ["PORT"]))
+
+
+def published_picks(ballot_count, size):
+    picks = {}
+    for draw in itertools.count(1):
+        digest = hashlib.sha256(f"{SEED},{draw}".encode()).digest()
+        picks.setdefault(int.from_bytes(digest, "big") % ballot_count + 1)
+        if len(picks) == size:
+            return list(picks)
+
+
+class Audit:
+    def __init__(self, name, batches, teams):
+        self.name, self.batches, self.teams = name, batches, teams
+        self.starts = [0, *itertools.accumulate(size for _, _, size in batches)]
+        text = "box,batch,ballots\n" + "".join(f"{a},{b},{n}\n" for a, b, n in batches)
+        with open(f"{name}.csv", "w") as file:
+            file.write(text)
+        self.fingerprint = hashlib.sha256(text.encode()).hexdigest()
+
+    @contextlib.contextmanager
+    def running(self, size):
+        began = time.monotonic()
+        command = [
+            os.environ["PROGRAM"], "--listen", "%s:%d" % ADDRESS, "--batches", f"{self.name}.csv",
+            "--seed", SEED, "--sample", str(size), "--teams", str(self.teams), "--data", self.name,
+        ]
+        with subprocess.Popen(command, stdout=subprocess.PIPE, text=True) as server:
+            try:
+                assert any(line.startswith("listening") for line in server.stdout)
+                print(f"{self.name}: {size} picks were ready in {time.monotonic() - began:.1f} s")
+                yield
+                server.terminate()
+                assert server.wait(20) == 0
+            finally:
+                server.kill()
+
+    def ask(self, verb, rest):
+        tag = os.urandom(8).hex()
+        with socket.socket(type=socket.SOCK_DGRAM) as client:
+            client.settimeout(2)
+            for _ in range(10):
+                client.sendto(f"{verb} {tag} {self.fingerprint} {rest}".ljust(1400).encode(), ADDRESS)
+                with contextlib.suppress(TimeoutError):
+                    status, *lines = client.recv(2000).decode().splitlines()
+                    assert status == f"OK\t{tag}", status
+                    return [line.split("\t") for line in lines]
+        raise AssertionError("the server didn't answer")
+
+    def walk(self, team, bookmark="start"):
+        """Returns a team's pulls from a bookmark on, and its last bookmark."""
+        pulls = []
+        while True:
+            _, *page, (_, bookmark) = self.ask("NEXT", f"{team} {bookmark}")
+            if not page:
+                return pulls, bookmark
+            pulls += page
+
+    def walk_all(self, bookmarks):
+        with ThreadPoolExecutor(4) as pool:
+            return zip(*pool.map(self.walk, range(1, self.teams + 1), bookmarks))
+
+    def check_round(self, routes, picks, earlier):
+        numbers = sorted(int(pull[1]) for route in routes for pull in route)
+        assert numbers == list(range(earlier + 1, len(picks) + 1))
+
+        closed = set()
+        for route in routes:
+            open_box = None
+            for _, number, box, batch, size, position, end, count, then in route:
+                ballot = picks[int(number) - 1]
+                at = bisect.bisect_left(self.starts, ballot) - 1
+                assert (box, batch, int(size)) == self.batches[at]
+                assert int(position) == ballot - self.starts[at]
+                counts = {"top": int(position), "bottom": int(size) - int(position) + 1}
+                assert int(count) == counts[end] == min(counts.values())
+                assert box not in closed and open_box in (None, box)
+                open_box = box if then == "keep" else None
+                if then == "close":
+                    closed.add(box)
+            assert open_box is None
+
+
+def longest_pages():
+    """The longest names and numbers, in two rounds that reach the largest sample."""
+    batches = [(f"{at % 1500:b>40}", f"{at:t>40}", 1_000_000) for at in range(180_000)]
+    audit = Audit("longest", batches, teams=1000)
+    picks = published_picks(audit.starts[-1], 1_000_000)
+    with audit.running(20_000):
+        first, bookmarks = audit.walk_all(["start"] * audit.teams)
+        audit.check_round(first, picks[:20_000], 0)
+    with audit.running(1_000_000):
+        second, _ = audit.walk_all(bookmarks)
+        audit.check_round(second, picks, 20_000)
+        assert audit.walk(1)[0] == first[0] + second[0]
+        assert ["ballot", str(picks[-1])] in audit.ask("PICK", 1_000_000)
+
+
+def full_count():
+    """The most draws and boxes: every one of a million ballots, each in a box of its own."""
+    audit = Audit("full", [(str(at), "1", 1) for at in range(1_000_000)], teams=1000)
+    with audit.running(1_000_000):
+        assert len(audit.walk(1000)[0]) == 1000
+        last = {line[0]: line[1] for line in audit.ask("PICK", 1_000_000)}
+        digest = hashlib.sha256(f"{SEED},{last['draw']}".encode()).hexdigest()
+        assert last["sha256"] == digest
+        assert int(last["box"]) == int(digest, 16) % 1_000_000
+
+
+longest_pages()
+full_count()
