@@ -9,7 +9,8 @@ SPEC.md is a short brief, so these were decided here. The owner should check the
   observers can run with their own tools, and we never pick a ballot twice. An audit whose
   statistics assume sampling with replacement would also need the repeated draws.
 - **Do handhelds have to sign in?** We assume not. All that the server says follows from public
-  facts, and no request changes anything. Replies aren't signed, so use a network that you trust.
+  facts, and no request changes anything. Replies aren't signed, and a flood of datagrams can crowd
+  out real requests while it lasts, so use a network that you trust.
 - **Can the number of teams change during an audit?** We assume not, since that would move ballots
   from one team to another. Any crew can take over a team's number.
 
@@ -21,3 +22,19 @@ SPEC.md is a short brief, so these were decided here. The owner should check the
 5. A team's directions lead to the ballot that was drawn, counting from the nearer end of its stack.
 6. Only one team ever opens a box, and it opens it at most once in each round.
 7. Nobody can use the server to flood someone else: a reply is never larger than its request.
+
+## Other rules
+- A list is known by its file's exact bytes, so a copy with other line endings is a different list.
+  A refusal doesn't give the right fingerprint, so that a handheld can't adopt it without the list.
+- Names are trimmed, and may not hold control characters. A list is refused if it repeats a batch
+  within a box, or spells one box in two ways, such as `a1` and `A1`. A batch may be empty.
+- Leading zeros in a seed count. No minimum length is enforced, so roll the 20 digits that are usual.
+- A route takes boxes and batches in the list's order. Within a stack it counts inward from the top,
+  and then from the bottom. A stack's middle ballot is counted from the top.
+- When boxes tie for the most picks, the first in the list is given out first. When teams tie for the
+  fewest in a round, it goes to the one with the fewest in earlier rounds, and then the lowest number.
+- A box is never split, so a team can have no picks, or far more than another.
+- A team finishes one round before it begins the next, even if that means opening a box again.
+- A page ends where a box is closed, unless one box fills the whole page.
+- The server doesn't record what has been pulled. A handheld that loses its bookmark pages forward
+  from `start`, and two handhelds that use one team's number get the same picks.
