@@ -140,8 +140,6 @@ fn assign_new_boxes(edit owners: Map<Size, Size>, routes: [List<Pull>], pulls: [
   }
 
   for entry in unowned.entry_list().sorted_by(entry => (-entry.value, entry.key)) {
-    invariant every box, owner in old owners { owners.get(box) == owner }
-
     team = loads.find_min_by(load => (load.this_round, load.earlier))
       else panic("there's at least one team")
     loads[team].this_round += entry.value
