@@ -52,6 +52,8 @@ Row is csv.Csv
 
 // Reads CSV that has the columns box, batch and ballots.
 pub fn parse(text: Str) -> BatchList {
+  claim if succeeds { result.fingerprint[..] == sha256.sha256_of(text) }
+
   var list = BatchList { fingerprint: sha256.sha256(text) }
   var box_indexes = Map<Text, Size>(), listed = Set<(Size, Text)>()
   var reader = csv.named_reader(text, ',')

@@ -187,6 +187,18 @@ test "a request based on a different batch list is refused" {
   })
 }
 
+test "a list is known by its file's exact bytes" {
+  with_server(() => {
+    exported = "\u{feff}{batches.replace("\n", "\r\n")}\r\n"
+    expect ask("INFO", list: exported) == "ERR t1 wrong_list"
+
+    write_file("batches.csv", exported)
+    restart(arguments(12).replace("--data data", "--data other"))
+    expect ask("INFO", list: exported).starts_with("OK")
+    expect ask("INFO") == "ERR t1 wrong_list"
+  })
+}
+
 test "a malformed request is refused" {
   with_server(() => {
     expect ask("INFO", "extra") == "ERR t1 bad_request"

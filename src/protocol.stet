@@ -30,9 +30,48 @@ pub type Line = List<Text>
 
 pub type Reply = answer(List<Line>) | refusal(Refusal)
 
+// Whether these words are a verb and a tag, and then anything.
+pub spec fn has_verb_and_tag(words: [[u8]]) -> Bool {
+  words.size >= 2
+    and (words[0] == "INFO" or words[0] == "PICK" or words[0] == "NEXT")
+    and 1 <= words[1].size <= 16
+    and every b in words[1] { b is 'a'..='z' | 'A'..='Z' | '0'..='9' }
+}
+
+// Whether these words spell this request, as README.md's table has it.
+pub spec fn spells(words: [[u8]], request: Request) -> Bool {
+  words.size >= 3
+    and codec.hex_decoded(words[2]) is some(list)
+    and list == request.list[..]
+    and match request.question {
+      :info => words.size == 3 and words[0] == "INFO"
+      :pick(number) =>
+        words.size == 4 and words[0] == "PICK" and words[3].parse_digits(10) == number
+      :next(team, bookmark) => {
+        words.size == 5
+          and words[0] == "NEXT"
+          and words[3].parse_digits(10) == team
+          and words[4] == bookmark
+      }
+    }
+}
+
+// Whether a datagram is a well-formed request.
+pub spec fn carries(datagram: [u8], tag: Tag, request: Request) -> Bool {
+  words = datagram.word_list()
+  is_utf8(datagram) and has_verb_and_tag(words) and words[1] == tag and spells(words, request)
+}
+
 // Returns none unless the datagram begins with a verb and a tag. No reply does, so two servers
 // can't be tricked into answering each other forever.
 pub fn parse(datagram: [u8]) -> Envelope? {
+  spec given = datagram.word_list()
+  claim (result is not none) == (is_utf8(datagram) and has_verb_and_tag(given))
+  claim if result is some(envelope) {
+    envelope.tag == given[1]
+      and every request: Request { (envelope.request == request) == spells(given, request) }
+  }
+
   words = (try datagram.utf8()).words().list()
   ["INFO" | "PICK" | "NEXT", tag, ..] = words[..] else return none
   Envelope { tag: try Tag.of(tag), request: parse_request(words) }
@@ -50,6 +89,11 @@ fn parse_request(words: [Str]) -> Request? {
 }
 
 fn parse_fingerprint(word: Str) -> Fingerprint? {
+  claim match result {
+    some(fingerprint) => codec.hex_decoded(word) is some(bytes) and bytes == fingerprint[..]
+    none => not (codec.hex_decoded(word) is some(bytes) and bytes.size == 32)
+  }
+
   bytes = try codec.from_hex(word)
   if bytes.size != 32 { return none }
   var fingerprint = [u8(0); 32]

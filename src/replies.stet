@@ -3,13 +3,29 @@
 import codec
 import ./audit { Audit }
 import ./pages
-import ./protocol { Line, Reply, Request }
+import ./protocol { Line, Reply, Request, Tag }
 import ./sample
 
 // Returns none if nothing should be sent.
 pub fn reply_to(audit: Audit, datagram: [u8]) -> Text? uses nothing {
   // A sender's address can be forged, so larger replies could be used to flood someone else.
   claim if result is some(reply) { reply.size <= datagram.size }
+
+  // A request is refused as the wrong list's exactly when it's based on a different one.
+  claim every tag: Tag {
+    every request: Request {
+      if protocol.carries(datagram, tag, request) {
+        result is some(reply)
+          and (reply == "ERR\t" + tag + "\twrong_list\n")
+            == (request.list != audit.list.fingerprint)
+      }
+    }
+  }
+
+  // Nothing is answered without the whole of the right list's fingerprint.
+  claim if result is some(reply) and not reply.starts_with("ERR\t") {
+    codec.hex_decoded(datagram.word_list()[2]) is some(list) and list == audit.list.fingerprint[..]
+  }
 
   envelope = try protocol.parse(datagram)
   reply: Reply = if envelope.request is some(request) {

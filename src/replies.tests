@@ -22,3 +22,14 @@ test "any words after the list's fingerprint get a reply" (verb: u8, first: Int,
   request = "{name} t1 {codec.hex(audit.list.fingerprint)} {first} {second}"
   expect reply_to(audit, request) is not none
 }
+
+test "a fingerprint that's wrong in just one byte is refused" {
+  audit = audit_with_long_names()
+  (verb, rest) = each(("INFO", ""), ("PICK", "30"), ("NEXT", "1 start"))
+  for at in 0..32 {
+    var other = copy audit.list.fingerprint
+    other[at] ^= 1
+    request = "{verb} t1 {codec.hex(other)} {rest}".pad_end(protocol.max_datagram_size)
+    expect reply_to(audit, request) == "ERR\tt1\twrong_list\n"
+  }
+}
