@@ -29,6 +29,9 @@ data Options is cli.Cli {
 
 data Datagram { sender: net.Peer, bytes: List<u8> }
 
+// Nothing is sent but the replies to requests.
+claim never uses Udp except [net.listen_udp, Udp.receive, Udp.close, handle_datagram]
+
 fn load_list(file: Path) -> BatchList {
   batch_list.parse(io.read_text(file, max_list_bytes)) catch e {
     fail config.exit_error(2, "can't use the batch list: {system.unquoted_line("{e}")}")
@@ -36,6 +39,10 @@ fn load_list(file: Path) -> BatchList {
 }
 
 fn next_datagram(socket: net.Socket) -> tasks.Next<Datagram> {
+  claim if result is :ok(datagram) {
+    last Udp.receive returned :ok(_, sender) and datagram.sender == sender
+  }
+
   var bytes = List<u8>()
   match Udp.receive(socket, edit bytes, protocol.max_datagram_size) {
     :ok(_, sender) => :ok(Datagram { sender, bytes })
@@ -45,6 +52,16 @@ fn next_datagram(socket: net.Socket) -> tasks.Next<Datagram> {
 }
 
 fn handle_datagram(socket: net.Socket, audit: Audit, datagram: Datagram) {
+  // A datagram gets the reply that `reply_to` works out, once, and only its sender gets it.
+  claim before Udp.reply(_, to, bytes) {
+    to == datagram.sender
+      and replies.reply_to(audit, datagram.bytes) is some(text)
+      and bytes == text
+  }
+
+  claim Udp.reply.calls.size == if replies.reply_to(audit, datagram.bytes) is none { 0 } else { 1 }
+  claim never uses Udp except [Udp.reply]
+
   reply = replies.reply_to(audit, datagram.bytes) else return
   _ = Udp.reply(socket, datagram.sender, reply)  // If it's lost, the client asks again.
 }
