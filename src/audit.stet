@@ -24,6 +24,8 @@ pub type Audit {
 
 pub fn Audit.new(take list: BatchList, seed: Seed, team_count: TeamCount) -> Audit {
   require list.ballot_count >= 1
+  claim result.list == old list and result.sample.seed == seed
+  claim result.teams.routes.size == team_count and result.round_sizes.is_empty()
 
   Audit { sample: Sample(seed, list.ballot_count), teams: Teams(team_count), list }
 }
@@ -31,7 +33,8 @@ pub fn Audit.new(take list: BatchList, seed: Seed, team_count: TeamCount) -> Aud
 // Enlarges the sample to `size` picks in all.
 pub fn Audit.add_round(edit self, size: SampleSize) uses nothing {
   require @sample.picks.size < size <= @list.ballot_count
-  claim @sample.picks.size == size
+  claim @sample.picks.size == size and @round_sizes == old @round_sizes + [size]
+  claim @list == old @list and @sample.seed == old @sample.seed
 
   // Every earlier pick keeps its number, its team and its place in that team's route.
   claim (old @sample.picks).is_prefix_of(@sample.picks)

@@ -32,6 +32,19 @@ data Datagram { sender: net.Peer, bytes: List<u8> }
 // Nothing is sent but the replies to requests.
 claim never uses Udp except [net.listen_udp, Udp.receive, Udp.close, handle_datagram]
 
+// A round can't be taken back, so only a server that's listening saves one.
+claim before terms.save(_, _) { net.listen_udp returned _ }
+claim never uses saved_state.Database.change except [terms.save]
+
+// What's served is the audit that has been saved, in the rounds that it was saved in.
+claim before serve(_, audit) {
+  last terms.save(saved, _) returned round_sizes
+    and audit.round_sizes == round_sizes
+    and audit.list.fingerprint == saved.list
+    and audit.sample.seed == saved.seed
+    and audit.teams.routes.size == saved.team_count
+}
+
 fn load_list(file: Path) -> BatchList {
   batch_list.parse(io.read_text(file, max_list_bytes)) catch e {
     fail config.exit_error(2, "can't use the batch list: {system.unquoted_line("{e}")}")
@@ -84,6 +97,11 @@ fn serve(socket: net.Socket, audit: Audit) {
 
 // Saves this run's terms before any pick is given out, and then draws every round so far.
 fn resume_audit(take list: BatchList, options: Options) -> Audit {
+  claim before terms.save(saved, size) {
+    saved == Terms { list: old list.fingerprint, seed: options.seed, team_count: options.teams }
+      and size == options.sample
+  }
+
   wanted = Terms { list: list.fingerprint, seed: options.seed, team_count: options.teams }
   round_sizes = terms.save(wanted, options.sample) catch terms.Conflict(conflict) {
     fail config.exit_error(2, "{conflict}. A new audit needs a new --data folder.")

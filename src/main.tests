@@ -2,7 +2,8 @@
 import sha256
 import tasks
 import server/scenarios {
-  checkpoint, power_loss, run_command, send_sigterm, start, udp_connect_to, write_bytes, write_file,
+  checkpoint, close, power_loss, run_command, send_sigterm, start, udp_connect_to, udp_listen_at,
+  write_bytes, write_file,
 }
 
 with scenarios
@@ -303,6 +304,18 @@ test "the server doesn't start on terms that would change an earlier pick" {
 test "a second server that can't start doesn't add a round" {
   with_server(() => {
     expect run_command(arguments(40).replace("8090", "8091")).exit_code == 3
+    restart(arguments(12))
+    expect ask("INFO").contains("sample 12\nrounds 1")
+  })
+}
+
+test "a server whose port is taken doesn't add a round" {
+  with_server(() => {
+    send_sigterm()
+    udp_listen_at("another program", 8090)
+    expect run_command(arguments(40)).exit_code == 1
+
+    close("another program")
     restart(arguments(12))
     expect ask("INFO").contains("sample 12\nrounds 1")
   })
