@@ -21,6 +21,21 @@ pub type Audit {
         and @list.leads_to(pull.location, @sample.picks[pull.pick - 1].ballot)
     }
   }
+  // Each round adds to the sample, and a pick is pulled in the round that added it.
+  claim (@round_sizes.last() else 0) == @sample.picks.size
+  claim every later, size in @round_sizes {
+    every earlier in 0..later { @round_sizes[earlier] < size }
+  }
+  claim every route in @teams.routes {
+    every pull in route { was_added_in(@round_sizes, pull.pick, pull.round) }
+  }
+
+// Whether this round is the first whose sample had the pick.
+pub spec fn was_added_in(round_sizes: [SampleSize], pick: Int, round: Int) -> Bool {
+  1 <= round <= round_sizes.size
+    and pick <= round_sizes[round - 1]
+    and (round == 1 or round_sizes[round - 2] < pick)
+}
 
 pub fn Audit.new(take list: BatchList, seed: Seed, team_count: TeamCount) -> Audit {
   require list.ballot_count >= 1
@@ -55,6 +70,8 @@ pub fn Audit.add_round(edit self, size: SampleSize) uses nothing {
       1 <= pull.pick <= size and @list.leads_to(pull.location, @sample.picks[pull.pick - 1].ballot)
     }
 
+    invariant every pull in pulls { was_added_in(@round_sizes, pull.pick, pull.round) }
+
     location = @list.locate(@sample.picks[index].ballot)
     pulls.push(Pull { round: @round_sizes.size, pick: index + 1, location })
   }
@@ -63,5 +80,8 @@ pub fn Audit.add_round(edit self, size: SampleSize) uses nothing {
 }
 
 pub fn Audit.round_of(self, pick: Int) -> Int {
+  require 1 <= pick <= @sample.picks.size
+  claim every round: Int { was_added_in(@round_sizes, pick, round) == (round == result) }
+
   @round_sizes.partition_point(size => size < pick) + 1
 }

@@ -101,6 +101,11 @@ pub fn BatchList.locate(self, ballot: Int) -> Location {
   require 1 <= ballot <= @ballot_count
   claim @leads_to(result, ballot)
 
+  // No other location leads to it.
+  claim every other: Location {
+    if @leads_to(other, ballot) { other == result }
+  }
+
   index = @starts.partition_point(start => start < ballot) - 1
   batch = @batches[index]
   position = ballot - @starts[index]

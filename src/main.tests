@@ -133,16 +133,23 @@ test "teams that ask at the same time get each pick exactly once between them" {
   })
 }
 
-test "an observer is told the same team and place as the handheld" {
-  with_server(40, () => {
+test "an observer is told the same team and place as the handheld, and the pick's round" {
+  with_server(() => {
+    for size in [13, 40] { restart(arguments(size)) }
     for team in 1..=2 {
       for line in walk(team).0 {
         [_, pick, box, batch, size, position, end, count, _] =
           line.words().list()[..] else panic("a pull has nine fields")
+        round = match pick.to_int() {
+          some(1..=12) => 1
+          some(13) => 2
+          else => 3
+        }
+
         derivation = ask("PICK", pick)
         expect derivation.contains("box {box}\nbatch {batch}\n")
         expect derivation.ends_with(
-          "size {size}\nposition {position}\ncount {end} {count}\nround 1\nteam {team}"
+          "size {size}\nposition {position}\ncount {end} {count}\nround {round}\nteam {team}"
         )
       }
     }

@@ -1,10 +1,13 @@
 // Works out the reply to a datagram. Nothing here changes any state, so a request that's lost,
 // repeated or late does no harm.
 import codec
+import sha256
 import ./audit { Audit }
+import ./batch_list { BatchList }
 import ./pages
 import ./protocol { Line, Reply, Request, Tag }
 import ./sample
+import ./teams { Pull }
 
 // Returns none if nothing should be sent.
 pub fn reply_to(audit: Audit, datagram: [u8]) -> Text? uses nothing {
@@ -44,6 +47,15 @@ fn answer(audit: Audit, request: Request) -> Reply {
   // A request is refused as the wrong list's exactly when it's based on a different one.
   claim (result is :refusal(:wrong_list)) == (request.list != audit.list.fingerprint)
 
+  // An observer can ask about every pick in the sample, and no other.
+  claim if request.list == audit.list.fingerprint and request.question is :pick(number) {
+    if 1 <= number <= audit.sample.picks.size {
+      result is :answer(lines) and shows_derivation(lines, audit, number)
+    } else {
+      result is :refusal(:no_such_pick)
+    }
+  }
+
   if request.list != audit.list.fingerprint { return :refusal(:wrong_list) }
   match request.question {
     :info => :answer(summary(audit))
@@ -69,8 +81,46 @@ fn summary(audit: Audit) -> List<Line> {
   ]
 }
 
+// Whether these lines say how a pick was drawn, and place it as the route that has it does.
+spec fn shows_derivation(lines: [Line], audit: Audit, number: Int) -> Bool {
+  pick = audit.sample.picks.get(number - 1) else return false
+  input = audit.sample.seed + "," + signed_decimal(pick.draw)
+  lines.size == 14
+    and lines[0] == ["pick", signed_decimal(number)]
+    and lines[1] == ["draw", signed_decimal(pick.draw)]
+    and lines[2] == ["input", input]
+    and lines[3] == ["sha256", codec.hex_of(sha256.sha256_of(input))]
+    and lines[4] == ["ballots", signed_decimal(audit.list.ballot_count)]
+    and lines[5] == ["ballot", signed_decimal(pick.ballot)]
+    and every team, route in audit.teams.routes {
+      every pull in route {
+        if pull.pick == number { shows_place(lines[6..], audit.list, team, pull) }
+      }
+    }
+}
+
+spec fn shows_place(lines: [Line], list: BatchList, team: Int, pull: Pull) -> Bool {
+  location = pull.location
+  batch = list.batches.get(location.batch) else return false
+  box = list.boxes.get(batch.box) else return false
+  lines.size == 8
+    and lines[0] == ["box", box]
+    and lines[1] == ["batch", batch.name]
+    and lines[2]
+      == ["before", signed_decimal(list.batches[..location.batch].sum(other => other.size))]
+    and lines[3] == ["size", signed_decimal(batch.size)]
+    and lines[4] == ["position", signed_decimal(location.position)]
+    and lines[5]
+      == ["count", location.directions.end.name, signed_decimal(location.directions.count)]
+    and lines[6] == ["round", signed_decimal(pull.round)]
+    and lines[7] == ["team", signed_decimal(team + 1)]
+}
+
 // Each step from the seed to a ballot's place, so that an observer can repeat them.
 fn derivation(audit: Audit, number: Int) -> List<Line> {
+  require 1 <= number <= audit.sample.picks.size
+  claim shows_derivation(result, audit, number)
+
   pick = audit.sample.picks[number - 1]
   location = audit.list.locate(pick.ballot)
   batch = audit.list.batches[location.batch]
