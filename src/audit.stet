@@ -45,16 +45,22 @@ pub fn Audit.new(take list: BatchList, seed: Seed, team_count: TeamCount) -> Aud
   Audit { sample: Sample(seed, list.ballot_count), teams: Teams(team_count), list }
 }
 
+// Whether this is the same audit as an earlier one, with any number of rounds added.
+pub spec fn Audit.continues(self, earlier: Audit) -> Bool {
+  @list == earlier.list
+    and @sample.seed == earlier.sample.seed
+    and earlier.round_sizes.is_prefix_of(@round_sizes)
+    // Every earlier pick keeps its number, its team and its place in that team's route.
+    and earlier.sample.picks.is_prefix_of(@sample.picks)
+    and @teams.routes.size == earlier.teams.routes.size
+    and every team, route in earlier.teams.routes { route.is_prefix_of(@teams.routes[team]) }
+}
+
 // Enlarges the sample to `size` picks in all.
 pub fn Audit.add_round(edit self, size: SampleSize) uses nothing {
   require @sample.picks.size < size <= @list.ballot_count
   claim @sample.picks.size == size and @round_sizes == old @round_sizes + [size]
-  claim @list == old @list and @sample.seed == old @sample.seed
-
-  // Every earlier pick keeps its number, its team and its place in that team's route.
-  claim (old @sample.picks).is_prefix_of(@sample.picks)
-  claim @teams.routes.size == (old @teams.routes).size
-  claim every team, route in old @teams.routes { route.is_prefix_of(@teams.routes[team]) }
+  claim @continues(old self)
 
   earlier = @sample.picks.size
   @sample.enlarge(size)

@@ -1,5 +1,5 @@
 import ./batch_list { Location }
-import ./sample { SampleSize, Seed }
+import ./sample { Seed }
 import ./stacks
 import ./teams { TeamCount }
 
@@ -54,6 +54,29 @@ test "a bookmark doesn't work for another team, or in another audit" {
   expect pulls_done(audit_of([30], team_count: 3), 0, mark) is none
   expect pulls_done(audit_of([30], last_size: 51), 0, mark) is none
 }
+
+test "a bookmark works in an audit with other rounds only up to the first round that differs" {
+  issuer = audit_of([30, 90, 120])
+  (rounds, shared_picks): (List<SampleSize>, Int) = each(
+    ([31, 90, 120], 0),
+    ([90, 120], 0),
+    ([30, 91, 120], 30),
+    ([30, 60, 90, 120], 30),
+    ([30, 90, 121], 90),
+    ([30, 90], 90),
+  )
+  other = audit_of(rounds)
+  for team, route in issuer.teams.routes {
+    for at, pull in route {
+      is_accepted = pulls_done(other, team, bookmark(issuer, team, at + 1)) is not none
+      expect is_accepted == (pull.pick <= shared_picks)
+      if is_accepted { expect other.teams.routes[team][..at + 1] == route[..at + 1] }
+    }
+  }
+}
+
+// Handhelds keep their bookmarks when the server is upgraded. This one was worked out in Python.
+expect bookmark(audit_of([30, 90]), 0, 25) == "25-bf8a44a4"
 
 test "a bookmark that's been altered doesn't work" {
   audit = audit_of([30])
