@@ -11,9 +11,22 @@ import ./teams { Pull }
 const page_size = 10
 const first_bookmark = "start"
 
+// Whether no later pull in the route is from this one's box in this one's round.
+pub spec fn is_last_from_box(route: [Pull], at: Int) -> Bool {
+  require 0 <= at < route.size
+
+  every later in at + 1..route.size {
+    route[later].round != route[at].round or route[later].location.box != route[at].location.box
+  }
+}
+
 // Whether the team has finished with its box, for this round, after this pull.
 pub fn closes_box(route: [Pull], at: Size) -> Bool {
   require at < route.size
+
+  // A team never closes a box that it needs again in that round, or leaves one open as it moves on.
+  claim if teams.is_grouped(route) { result == is_last_from_box(route, at) }
+  claim result or at + 1 < route.size and route[at + 1].location.box == route[at].location.box
 
   at == route.size - 1 or not route[at].shares_visit_with(route[at + 1])
 }

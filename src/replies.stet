@@ -56,6 +56,18 @@ fn answer(audit: Audit, request: Request) -> Reply {
     }
   }
 
+  // A team gets the page that follows its bookmark, and no page for any other bookmark.
+  claim if request.list == audit.list.fingerprint and request.question is :next(team, bookmark) {
+    if 1 <= team <= audit.teams.routes.size {
+      match pages.pulls_done(audit, team - 1, bookmark) {
+        some(done) => result is :answer(lines) and shows_page(lines, audit, team - 1, done)
+        none => result is :refusal(:bad_bookmark)
+      }
+    } else {
+      result is :refusal(:no_such_team)
+    }
+  }
+
   if request.list != audit.list.fingerprint { return :refusal(:wrong_list) }
   match request.question {
     :info => :answer(summary(audit))
@@ -143,11 +155,49 @@ fn derivation(audit: Audit, number: Int) -> List<Line> {
   ]
 }
 
+// Whether these lines go on from a team's first `done` pulls, and end with a bookmark for the rest.
+spec fn shows_page(lines: [Line], audit: Audit, team: Int, done: Int) -> Bool {
+  route = audit.teams.routes.get(team) else return false
+  end = done + lines.size - 2
+  0 <= done <= end <= min(done + 10, route.size)
+    and (end > done or done == route.size)
+    and lines[0] == ["progress", signed_decimal(done), signed_decimal(route.size)]
+    and lines[lines.size - 1] == ["next", pages.bookmark_for(audit, team, end)]
+    and every at in done..end { shows_pull(lines[1 + at - done], audit.list, route, at) }
+}
+
+spec fn shows_pull(line: Line, list: BatchList, route: [Pull], at: Int) -> Bool {
+  pull = route.get(at) else return false
+  location = pull.location
+  batch = list.batches.get(location.batch) else return false
+  box = list.boxes.get(batch.box) else return false
+  line == [
+    "pull",
+    signed_decimal(pull.pick),
+    box,
+    batch.name,
+    signed_decimal(batch.size),
+    signed_decimal(location.position),
+    location.directions.end.name,
+    signed_decimal(location.directions.count),
+    if pages.is_last_from_box(route, at) { "close" } else { "keep" },
+  ]
+}
+
 fn page(audit: Audit, team: Size, done: Size) -> List<Line> {
+  require team < audit.teams.routes.size and done <= audit.teams.routes[team].size
+  claim shows_page(result, audit, team, done)
+
   route = audit.teams.routes[team]
   end = pages.page_end(route, done)
   var lines: List<Line> = [["progress", "{done}", "{route.size}"]]
   for at in done..end {
+    invariant lines.size == 1 + at - done
+      and lines[0] == ["progress", signed_decimal(done), signed_decimal(route.size)]
+    invariant every shown in done..at {
+      shows_pull(lines[1 + shown - done], audit.list, route, shown)
+    }
+
     location = route[at].location
     batch = audit.list.batches[location.batch]
     lines.push([

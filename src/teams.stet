@@ -22,7 +22,7 @@ pub type Teams {
   // A route goes round by round, and box by box within a round.
   claim every route in @routes { is_grouped(route) }
 
-spec fn is_grouped(route: [Pull]) -> Bool {
+pub spec fn is_grouped(route: [Pull]) -> Bool {
   every later in 0..route.size {
     every earlier in 0..later { may_precede(route[earlier], route[later]) }
   }
