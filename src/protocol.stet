@@ -1,4 +1,6 @@
 // What requests and replies look like on the wire. README.md describes them for a client's author.
+part proofs/protocol
+
 import codec
 import ./batch_list { Fingerprint }
 
@@ -101,7 +103,34 @@ fn parse_fingerprint(word: Str) -> Fingerprint? {
   fingerprint
 }
 
+// What a client gets by splitting a reply into lines, and each line into fields.
+pub spec fn lines_in(text: [u8]) -> [[[u8]]] {
+  pieces = text.parts('\n')
+  pieces[..pieces.size - 1].map(piece => piece.parts('\t'))
+}
+
+pub spec fn is_one_field(text: [u8]) -> Bool { not text.has('\t') and not text.has('\n') }
+
+pub spec fn is_one_line(line: [[u8]]) -> Bool {
+  line.size >= 1 and every field in line { is_one_field(field) }
+}
+
+// Each field is followed by a tab or a newline.
+pub spec fn line_size(line: [[u8]]) -> Int { line.sum(field => field.size + 1) }
+
+// Whether a client reads these lines back as they are, and they fit beside the longest tag.
+pub spec fn is_sendable(lines: [Line]) -> Bool {
+  (every line in lines { is_one_line(line) })
+    and 20 + lines.sum(line => line_size(line)) <= max_datagram_size
+}
+
 pub fn encode(tag: Tag, reply: Reply) -> Text {
+  claim if reply is :answer(lines) and is_sendable(lines) {
+    lines_in(result) == [["OK", tag]] + lines and result.size <= max_datagram_size
+  } by {
+    if reply is :answer(lines) and is_sendable(lines) { answer_reads_back(tag, lines) }
+  }
+
   match reply {
     :answer(lines) => "OK\t{tag}\n" + lines.map(line => line.join("\t") + "\n").join("")
     :refusal(reason) => "ERR\t{tag}\t{reason.name}\n"

@@ -1,0 +1,53 @@
+// Splitting a reply at its newlines and tabs gives back what was joined.
+part of protocol
+
+spec fn written(lines: [Line]) -> [u8] { lines.map(line => line.join("\t") + "\n").join("") }
+
+proof fn answer_reads_back(tag: Tag, lines: [Line]) {
+  require every line in lines { is_one_line(line) }
+
+  text = "OK\t" + tag + "\n" + written(lines)
+  claim lines_in(text) == [["OK", tag]] + lines
+  claim text.size == 4 + tag.size + lines.sum(line => line_size(line))
+
+  lines_read_back(lines)
+  parts_join("OK", '\t', tag)
+  parts_join("OK\t" + tag, '\n', written(lines))
+  fields_read_back_in_each(lines)
+}
+
+proof fn fields_read_back_in_each(lines: [Line]) {
+  require every line in lines { is_one_line(line) }
+  claim every line in lines { line.join("\t").parts('\t') == line } by { fields_read_back(line) }
+}
+
+proof fn lines_read_back(lines: [Line]) {
+  require every line in lines { is_one_line(line) }
+  claim written(lines).parts('\n') == lines.map(line => line.join("\t")) + [""]
+  claim written(lines).size == lines.sum(line => line_size(line))
+
+  if lines.size > 0 {
+    lines_read_back(lines[1..])
+    fields_read_back(lines[0])
+    first_line_comes_first(lines)
+    parts_join(lines[0].join("\t"), '\n', written(lines[1..]))
+  }
+}
+
+proof fn first_line_comes_first(lines: [Line]) {
+  require lines.size >= 1
+  claim written(lines) == lines[0].join("\t") + "\n" + written(lines[1..])
+
+  if lines.size > 1 { first_line_comes_first(lines[..lines.size - 1]) }
+}
+
+proof fn fields_read_back(line: [[u8]]) {
+  require is_one_line(line)
+  claim line.join("\t").parts('\t') == line and not line.join("\t").has('\n')
+  claim line.join("\t").size + 1 == line_size(line)
+
+  if line.size > 1 {
+    fields_read_back(line[..line.size - 1])
+    parts_join(line[..line.size - 1].join("\t"), '\t', line[line.size - 1])
+  }
+}
