@@ -14,6 +14,7 @@ pub type Audit {
   claim every pick: Int {
     teams.times_assigned(@teams.routes, pick) == if 1 <= pick <= @sample.picks.size { 1 } else { 0 }
   }
+  claim every route in @teams.routes { route.size <= @sample.picks.size }
   // A team is always sent to the ballot that was drawn.
   claim every route in @teams.routes {
     every pull in route {

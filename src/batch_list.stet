@@ -28,6 +28,7 @@ pub type BatchList {
   starts: List<Size> = [],  // the number of ballots before each batch
 }
   claim @ballot_count == @batches.sum(batch => batch.size)
+  claim every batch in @batches { batch.box < @boxes.size }
   claim @starts.size == @batches.size
   claim every at, start in @starts { start == @batches[..at].sum(batch => batch.size) }
 
@@ -83,6 +84,8 @@ fn parse_name(cell: Str) -> Name? { Name.of(unicode.trim(cell)) }
 fn parse_size(cell: Str) -> BatchSize? { BatchSize.of(try cell.trim().parse_digits(10)) }
 
 fn BatchList.add(edit self, take batch: Batch) {
+  require batch.box < @boxes.size
+
   @starts.push(@ballot_count)
   @ballot_count += batch.size
   @batches.push(batch)

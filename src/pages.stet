@@ -70,6 +70,8 @@ pub fn bookmark(audit: Audit, team: Size, done: Size) -> Text {
 
 pub spec fn bookmark_for(audit: Audit, team: Int, done: Int) -> [u8] {
   require 0 <= team < audit.teams.routes.size and 0 <= done <= audit.teams.routes[team].size
+  claim 1 <= result.size <= decimal(done).size + 9
+  claim every b in result { b is 'a'..='z' | '0'..='9' | '-' }
 
   if done == 0 { return "start" }
   decimal(done) + "-" + codec.hex_of(sha256.sha256_of(checked_text(audit, team, done))[..4])

@@ -1,9 +1,11 @@
 // Works out the reply to a datagram. Nothing here changes any state, so a request that's lost,
 // repeated or late does no harm.
+part proofs/replies
+
 import codec
 import sha256
 import ./audit { Audit }
-import ./batch_list { BatchList }
+import ./batch_list { BatchList, Name }
 import ./pages
 import ./protocol { Line, Reply, Request, Tag }
 import ./sample
@@ -30,6 +32,15 @@ pub fn reply_to(audit: Audit, datagram: [u8]) -> Text? uses nothing {
     codec.hex_decoded(datagram.word_list()[2]) is some(list) and list == audit.list.fingerprint[..]
   }
 
+  // A request that's fully padded gets its whole answer, and never `needs_padding`.
+  claim every tag: Tag {
+    every request: Request {
+      if protocol.carries(datagram, tag, request) and datagram.size >= protocol.max_datagram_size {
+        result == protocol.encode(tag, answer(audit, request))
+      }
+    }
+  }
+
   envelope = try protocol.parse(datagram)
   reply: Reply = if envelope.request is some(request) {
     answer(audit, request)
@@ -46,6 +57,8 @@ pub fn reply_to(audit: Audit, datagram: [u8]) -> Text? uses nothing {
 fn answer(audit: Audit, request: Request) -> Reply {
   // A request is refused as the wrong list's exactly when it's based on a different one.
   claim (result is :refusal(:wrong_list)) == (request.list != audit.list.fingerprint)
+
+  claim if result is :answer(lines) { protocol.is_sendable(lines) }
 
   // An observer can ask about every pick in the sample, and no other.
   claim if request.list == audit.list.fingerprint and request.question is :pick(number) {
@@ -82,6 +95,8 @@ fn answer(audit: Audit, request: Request) -> Reply {
 }
 
 fn summary(audit: Audit) -> List<Line> {
+  claim protocol.is_sendable(result)
+
   [
     ["boxes", "{audit.list.boxes.size}"],
     ["batches", "{audit.list.batches.size}"],
@@ -132,11 +147,15 @@ spec fn shows_place(lines: [Line], list: BatchList, team: Int, pull: Pull) -> Bo
 fn derivation(audit: Audit, number: Int) -> List<Line> {
   require 1 <= number <= audit.sample.picks.size
   claim shows_derivation(result, audit, number)
+  claim protocol.is_sendable(result)
 
   pick = audit.sample.picks[number - 1]
   location = audit.list.locate(pick.ballot)
   batch = audit.list.batches[location.batch]
   team = audit.teams.owners.get(location.box) else panic("every box with a pick has an owner")
+  proof name_is_one_field(audit.list.boxes[location.box])
+  proof name_is_one_field(batch.name)
+  proof codec.hex_digits_match_bytes(sample.hash_of(audit.sample.seed, pick.draw))
   [
     ["pick", "{number}"],
     ["draw", "{pick.draw}"],
@@ -187,6 +206,7 @@ spec fn shows_pull(line: Line, list: BatchList, route: [Pull], at: Int) -> Bool 
 fn page(audit: Audit, team: Size, done: Size) -> List<Line> {
   require team < audit.teams.routes.size and done <= audit.teams.routes[team].size
   claim shows_page(result, audit, team, done)
+  claim protocol.is_sendable(result) by { page_is_sendable(result, audit, team, done) }
 
   route = audit.teams.routes[team]
   end = pages.page_end(route, done)

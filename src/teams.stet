@@ -66,6 +66,7 @@ pub fn Teams.add_round(edit self, pulls: [Pull]) {
   // Each route keeps what it had, and gains only pulls of this round.
   claim every team, route in @routes {
     (old @routes)[team].is_prefix_of(route)
+      and route.size <= (old @routes)[team].size + pulls.size
       and every pull in route { (old @routes)[team].has(pull) or pulls.has(pull) }
   }
 
@@ -86,6 +87,7 @@ pub fn Teams.add_round(edit self, pulls: [Pull]) {
     }
 
     invariant every team, route in @routes { (old @routes)[team].is_prefix_of(route) }
+    invariant every team, route in @routes { route.size <= (old @routes)[team].size + at }
     invariant every team, route in @routes {
       every done in route { (old @routes)[team].has(done) or pulls.has(done) }
     }

@@ -1,0 +1,59 @@
+// Every answer fits in a datagram, and no field of it holds a tab or a newline.
+part of replies
+
+proof fn name_is_one_field(name: Name) {
+  claim protocol.is_one_field(name)
+
+  if name.bytes.find_where(b => b == '\t' or b == '\n') is some(at) {
+    utf8_chars_cut(name, at)
+    prove utf8_chars(name[at..])[0] == name[at]
+    prove utf8_chars(name)[utf8_chars(name[..at]).size] == name[at]
+    prove name.char_list()[utf8_chars(name[..at]).size].is_unsafe_to_print()
+  }
+}
+
+proof fn number_is_one_field(n: Int) {
+  require 0 <= n <= Int.max_value()
+  claim protocol.is_one_field(signed_decimal(n)) and signed_decimal(n).size <= 19
+  claim if n < 1_000_000 { signed_decimal(n).size <= 6 }
+  claim if n < 10_000_000 { signed_decimal(n).size <= 7 }
+
+  number_reads_back(n, 0)
+}
+
+proof fn pull_line_is_short(line: Line, audit: Audit, team: Size, at: Size) {
+  require team < audit.teams.routes.size
+  require shows_pull(line, audit.list, audit.teams.routes[team], at)
+  claim protocol.is_one_line(line) and protocol.line_size(line) <= 131
+
+  pull = audit.teams.routes[team][at]
+  batch = audit.list.batches[pull.location.batch]
+  name_is_one_field(audit.list.boxes[batch.box])
+  name_is_one_field(batch.name)
+  number_is_one_field(pull.pick)
+  number_is_one_field(batch.size)
+  number_is_one_field(pull.location.position)
+  number_is_one_field(pull.location.directions.count)
+}
+
+proof fn page_is_sendable(lines: [Line], audit: Audit, team: Size, done: Size) {
+  require shows_page(lines, audit, team, done)
+  claim protocol.is_sendable(lines)
+
+  pulls = lines[1..lines.size - 1]
+  end = done + pulls.size
+  prove every at, line in pulls {
+    protocol.is_one_line(line) and protocol.line_size(line) <= 131
+  } by {
+    pull_line_is_short(line, audit, team, done + at)
+  }
+
+  prove pulls.sum(line => protocol.line_size(line)) <= 131 * pulls.size
+  number_is_one_field(done)
+  number_is_one_field(end)
+  number_is_one_field(audit.teams.routes[team].size)
+  prove protocol.is_one_line(lines[0]) and protocol.line_size(lines[0]) <= 25
+  prove protocol.is_one_line(lines[lines.size - 1])
+    and protocol.line_size(lines[lines.size - 1]) <= 22
+  prove lines == [lines[0]] + pulls + [lines[lines.size - 1]]
+}
