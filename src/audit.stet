@@ -92,3 +92,12 @@ pub fn Audit.round_of(self, pick: Int) -> Int {
 
   @round_sizes.partition_point(size => size < pick) + 1
 }
+
+pub proof fn Audit.every_pick_is_in_a_route(self, pick: Int) {
+  require 1 <= pick <= @sample.picks.size
+  claim any route in @teams.routes {
+    any pull in route { pull.pick == pick }
+  }
+
+  prove teams.times_assigned(@teams.routes, pick) == 1
+}

@@ -13,6 +13,9 @@ import ./teams { Pull }
 
 // Returns none if nothing should be sent.
 pub fn reply_to(audit: Audit, datagram: [u8]) -> Text? uses nothing {
+  claim never panics
+  claim terminates
+
   // A sender's address can be forged, so larger replies could be used to flood someone else.
   claim if result is some(reply) { reply.size <= datagram.size }
 
@@ -152,6 +155,7 @@ fn derivation(audit: Audit, number: Int) -> List<Line> {
   pick = audit.sample.picks[number - 1]
   location = audit.list.locate(pick.ballot)
   batch = audit.list.batches[location.batch]
+  proof audit.every_pick_is_in_a_route(number)
   team = audit.teams.owners.get(location.box) else panic("every box with a pick has an owner")
   proof name_is_one_field(audit.list.boxes[location.box])
   proof name_is_one_field(batch.name)
