@@ -1,13 +1,13 @@
 // Works out the reply to a datagram. Nothing here changes any state, so a request that's lost,
 // repeated or late does no harm.
-part proofs/replies
+part conversations, proofs/replies
 
 import codec
 import sha256
 import ./audit { Audit }
 import ./batch_list { BatchList, Name }
 import ./pages
-import ./protocol { Line, Reply, Request, Tag }
+import ./protocol { Line, Question, Reply, Request, Tag }
 import ./sample
 import ./teams { Pull }
 
@@ -189,7 +189,7 @@ spec fn shows_page(lines: [Line], audit: Audit, team: Int, done: Int) -> Bool {
     and every at in done..end { shows_pull(lines[1 + at - done], audit.list, route, at) }
 }
 
-spec fn shows_pull(line: Line, list: BatchList, route: [Pull], at: Int) -> Bool {
+spec fn shows_pull(line: [[u8]], list: BatchList, route: [Pull], at: Int) -> Bool {
   pull = route.get(at) else return false
   location = pull.location
   batch = list.batches.get(location.batch) else return false

@@ -57,3 +57,26 @@ proof fn page_is_sendable(lines: [Line], audit: Audit, team: Size, done: Size) {
     and protocol.line_size(lines[lines.size - 1]) <= 22
   prove lines == [lines[0]] + pulls + [lines[lines.size - 1]]
 }
+
+proof fn page_follows_its_bookmark(audit: Audit, team: Int, done: Int, step: Exchange) {
+  require 1 <= team <= audit.teams.routes.size and 0 <= done <= audit.teams.routes[team - 1].size
+  require step.is_with(audit)
+    and step.asks_for_page(team, pages.bookmark_for(audit, team - 1, done))
+
+  route = audit.teams.routes[team - 1]
+  end = done + step.pulls().size
+  claim end <= route.size and (end > done or done == route.size)
+  claim every at, line in step.pulls() { shows_pull(line, audit.list, route, done + at) }
+  claim protocol.lines_in(step.reply).last() is some(line)
+    and line == ["next", pages.bookmark_for(audit, team - 1, end)]
+
+  prove answer(audit, step.request) is :answer(lines) and shows_page(lines, audit, team - 1, done)
+  reply_is_the_answer(audit, step)
+}
+
+proof fn reply_is_the_answer(audit: Audit, step: Exchange) {
+  require step.is_with(audit)
+  claim if answer(audit, step.request) is :answer(lines) {
+    protocol.lines_in(step.reply) == [["OK", step.tag]] + lines
+  }
+}
