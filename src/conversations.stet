@@ -55,3 +55,35 @@ pub proof fn pages_give_the_route(audit: Audit, team: Int, walk: [Exchange]) {
     prove given == earlier.flat_map(step => step.pulls()) + latest.pulls()
   }
 }
+
+// An observer who asks about a `pull` line's pick is told the same place, and the team that got it.
+pub proof fn next_and_pick_agree(audit: Audit, team: Int, next: Exchange, at: Int, pick: Exchange) {
+  require next.is_with(audit) and next.request.question is :next(asked, _) and asked == team
+  require 0 <= at < next.pulls().size and next.pulls()[at].size >= 2
+  require pick.is_with(audit)
+  require pick.request.question is :pick(number) and next.pulls()[at][1].parse_digits(10) == number
+
+  pull = next.pulls()[at]
+  told = protocol.lines_in(pick.reply)
+  claim pull.size == 9
+    and told.size == 15
+    and told[1] == ["pick", pull[1]]
+    and told[7] == ["box", pull[2]]
+    and told[8] == ["batch", pull[3]]
+    and told[10] == ["size", pull[4]]
+    and told[11] == ["position", pull[5]]
+    and told[12] == ["count", pull[6], pull[7]]
+    and told[14] == ["team", signed_decimal(team)]
+
+  reply_is_the_answer(audit, next)
+  if next.request.question is :next(_, bookmark) {
+    prove 1 <= team <= audit.teams.routes.size
+    prove pages.pulls_done(audit, team - 1, bookmark) is not none
+    if pages.pulls_done(audit, team - 1, bookmark) is some(done) {
+      page_follows_its_bookmark(audit, team, done, next)
+      prove shows_pull(pull, audit.list, audit.teams.routes[team - 1], done + at)
+      number_reads_back(audit.teams.routes[team - 1][done + at].pick, 0)
+      pick_places_its_pull(audit, team - 1, done + at, pick)
+    }
+  }
+}

@@ -131,6 +131,10 @@ pub fn encode(tag: Tag, reply: Reply) -> Text {
     if reply is :answer(lines) and is_sendable(lines) { answer_reads_back(tag, lines) }
   }
 
+  claim if reply is :refusal(reason) { lines_in(result) == [["ERR", tag, reason.name]] } by {
+    if reply is :refusal(reason) { refusal_reads_back(tag, reason) }
+  }
+
   match reply {
     :answer(lines) => "OK\t{tag}\n" + lines.map(line => line.join("\t") + "\n").join("")
     :refusal(reason) => "ERR\t{tag}\t{reason.name}\n"

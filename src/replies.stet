@@ -7,7 +7,7 @@ import sha256
 import ./audit { Audit }
 import ./batch_list { BatchList, Name }
 import ./pages
-import ./protocol { Line, Question, Reply, Request, Tag }
+import ./protocol { Line, Reply, Request, Tag }
 import ./sample
 import ./teams { Pull }
 
@@ -129,7 +129,7 @@ spec fn shows_derivation(lines: [Line], audit: Audit, number: Int) -> Bool {
     }
 }
 
-spec fn shows_place(lines: [Line], list: BatchList, team: Int, pull: Pull) -> Bool {
+spec fn shows_place(lines: [[[u8]]], list: BatchList, team: Int, pull: Pull) -> Bool {
   location = pull.location
   batch = list.batches.get(location.batch) else return false
   box = list.boxes.get(batch.box) else return false

@@ -51,3 +51,13 @@ proof fn fields_read_back(line: [[u8]]) {
     parts_join(line[..line.size - 1].join("\t"), '\t', line[line.size - 1])
   }
 }
+
+proof fn refusal_reads_back(tag: Tag, reason: Refusal) {
+  claim lines_in("ERR\t" + tag + "\t" + reason.name + "\n") == [["ERR", tag, reason.name]]
+
+  prove is_one_field(reason.name) by { cases reason }
+
+  parts_join("ERR", '\t', tag)
+  parts_join("ERR\t" + tag, '\t', reason.name)
+  parts_join("ERR\t" + tag + "\t" + reason.name, '\n', "")
+}

@@ -78,5 +78,22 @@ proof fn reply_is_the_answer(audit: Audit, step: Exchange) {
   require step.is_with(audit)
   claim if answer(audit, step.request) is :answer(lines) {
     protocol.lines_in(step.reply) == [["OK", step.tag]] + lines
+  } else {
+    protocol.lines_in(step.reply).size == 1
   }
+}
+
+proof fn pick_places_its_pull(audit: Audit, team: Size, at: Size, step: Exchange) {
+  require team < audit.teams.routes.size and at < audit.teams.routes[team].size
+  require step.is_with(audit)
+  require step.request.question is :pick(number) and number == audit.teams.routes[team][at].pick
+
+  pull = audit.teams.routes[team][at]
+  told = protocol.lines_in(step.reply)
+  claim told.size == 15
+    and told[1] == ["pick", signed_decimal(pull.pick)]
+    and shows_place(told[7..], audit.list, team, pull)
+
+  reply_is_the_answer(audit, step)
+  prove answer(audit, step.request) is :answer(lines) and shows_derivation(lines, audit, pull.pick)
 }
