@@ -29,6 +29,15 @@ pub type BatchList {
 }
   claim @ballot_count == @batches.sum(batch => batch.size)
   claim every batch in @batches { batch.box < @boxes.size }
+  // Teams go by names, so no two boxes have the same one, and nor do two batches in a box.
+  claim every later, name in @boxes {
+    every earlier in 0..later { @boxes[earlier] != name }
+  }
+  claim every later, batch in @batches {
+    every earlier in 0..later {
+      @batches[earlier].box != batch.box or @batches[earlier].name != batch.name
+    }
+  }
   claim @starts.size == @batches.size
   claim every at, start in @starts { start == @batches[..at].sum(batch => batch.size) }
 
@@ -59,6 +68,10 @@ pub fn parse(text: Str) -> BatchList {
   var box_indexes = Map<Text, Size>(), listed = Set<(Size, Text)>()
   var reader = csv.named_reader(text, ',')
   while reader.next() {
+    invariant every at, known in list.boxes { box_indexes.get(unicode.name_key(known)) == at }
+    invariant every batch in list.batches { listed.has((batch.box, unicode.name_key(batch.name))) }
+    invariant every _, at in box_indexes { at < list.boxes.size }
+
     row = reader.decode<Row>()
     line = reader.line
     box_name = parse_name(row.box) else fail BadLine { line, mistake: :bad_name }
@@ -85,6 +98,7 @@ fn parse_size(cell: Str) -> BatchSize? { BatchSize.of(try cell.trim().parse_digi
 
 fn BatchList.add(edit self, take batch: Batch) {
   require batch.box < @boxes.size
+  proved require every other in @batches { other.box != batch.box or other.name != batch.name }
 
   @starts.push(@ballot_count)
   @ballot_count += batch.size
