@@ -38,7 +38,8 @@ claim never uses saved_state.Database.change except [terms.save]
 
 // What's served is the audit that has been saved, in the rounds that it was saved in.
 claim before serve(_, audit) {
-  last terms.save(saved, _) returned round_sizes
+  last terms.save(saved, size) returned round_sizes
+    and audit.sample.picks.size == size
     and audit.round_sizes == round_sizes
     and audit.list.fingerprint == saved.list
     and audit.sample.seed == saved.seed

@@ -16,12 +16,19 @@ pub State is store.Tables
 
 pub State is saved_state.Stored {
   fn rules(before: State, after: State, edit tx: saved_state.Tx) {
-    tx.guard_rule(
-      "an audit's terms never change",
-      before.terms is none or after.terms == before.terms,
-    )
-    keeps_rounds = after.round_sizes.first_items(before.round_sizes.size) == before.round_sizes
-    tx.guard_rule("a round is never changed or removed", keeps_rounds)
+    same_terms = before.terms is none or after.terms == before.terms
+    kept_terms = tx.keeps_rule("an audit's terms never change", same_terms)
+    proved require kept_terms
+
+    (earlier, sizes) = (before.round_sizes, after.round_sizes)
+    same_rounds = sizes.first_items(earlier.size) == earlier
+    kept_rounds = tx.keeps_rule("a round is never changed or removed", same_rounds)
+    proved require kept_rounds
+
+    // No server could start again on a round that adds no picks.
+    grows = every at in max(earlier.size, 1)..sizes.size { sizes[at - 1] < sizes[at] }
+    kept_growing = tx.keeps_rule("a new round enlarges the sample", grows)
+    proved require kept_growing
   }
 }
 
@@ -66,6 +73,9 @@ fn State.agree_to(edit self, terms: Terms, size: SampleSize) fails Conflict {
 
 // Returns the size of each round, once they're all on disk.
 pub fn save(terms: Terms, size: SampleSize) -> List<SampleSize> {
+  claim before State.agree_to(_, asked, _) { asked == terms }
+  claim if succeeds { State.agree_to returned _ and result.last() == size }
+
   database.change(rules.no_caller(), (state, _) => {
     state.agree_to(terms, size)
     copy state.round_sizes

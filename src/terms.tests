@@ -12,6 +12,8 @@ test "the store accepts a new round, and no other change" {
   expect breaks_a_rule(State { terms: none, round_sizes: [5, 9] })
   expect breaks_a_rule(State { terms: terms_with("1"), round_sizes: [5] })
   expect breaks_a_rule(State { terms: terms_with("1"), round_sizes: [5, 20] })
+  expect breaks_a_rule(State { terms: terms_with("1"), round_sizes: [5, 9, 9] })
+  expect breaks_a_rule(State { terms: terms_with("1"), round_sizes: [5, 9, 20, 7] })
 }
 
 test "only a larger sample adds a round" {
