@@ -38,7 +38,7 @@ pub spec fn was_added_in(round_sizes: [SampleSize], pick: Int, round: Int) -> Bo
     and (round == 1 or round_sizes[round - 2] < pick)
 }
 
-pub fn Audit.new(take list: BatchList, seed: Seed, team_count: TeamCount) -> Audit {
+pub fn Audit.new(take list: BatchList, seed: Seed, team_count: TeamCount) -> Audit uses nothing {
   require list.ballot_count >= 1
   claim result.list == old list and result.sample.seed == seed
   claim result.teams.routes.size == team_count and result.round_sizes.is_empty()

@@ -56,3 +56,68 @@ test "in the first round, no team has more than one box's picks over another" (
   expect teams.routes.sum(route => route.size) == boxes.size
   expect teams.routes.all(a => teams.routes.all(b => a.size - b.size <= fullest_box))
 }
+
+type FewBoxes = Size where it < 6
+type Drawn { box: FewBoxes, is_second_batch: Bool, position: u8 }
+type Round = List<Drawn> where it.size <= 12
+type Rounds = List<Round> where it.size <= 5
+
+fn first_with_least(scores: [(Int, Int)]) -> Size {
+  var best = 0
+  for at, score in scores {
+    if score < scores[best] { best = at }
+  }
+
+  best
+}
+
+// Adds a round to the routes, one box and one ballot at a time, as README.md and NOTES.md say.
+fn add_round_by_hand(edit routes: List<List<Pull>>, pulls: [Pull]) {
+  var scores = routes.map(route => (0, Int(route.size))), owners = List.filled(6, -1)
+  for team, route in routes {
+    for pull in route { owners[pull.location.box] = team }
+  }
+
+  counts = List.filled_by(6, box => pulls.count(pull => pull.location.box == box))
+  for box, team in owners {
+    if team >= 0 { scores[team].0 += counts[box] }
+  }
+
+  for count in reverse 1..=pulls.size {
+    for box in 0..6 {
+      if counts[box] != count or owners[box] >= 0 { continue }
+      owners[box] = first_with_least(scores)
+      scores[owners[box]].0 += count
+    }
+  }
+
+  for box, team in owners {
+    for batch in [2 * box, 2 * box + 1] {
+      for position in [1, 2, 3, 4, 5, 10, 9, 8, 7, 6] {
+        for pull in pulls {
+          if pull.location.batch == batch and pull.location.position == position {
+            routes[team].push(pull)
+          }
+        }
+      }
+    }
+  }
+}
+
+// Routes aren't saved, so a build that made them another way would move picks in a running audit.
+test "routes are the ones that the published method gives" (rounds: Rounds, count: u8) {
+  team_count = Int(count % 4) + 1
+  var teams = Teams(team_count), routes = List.filled(team_count, List<Pull>()), picks = 0
+  for earlier, round in rounds {
+    var pulls = List<Pull>()
+    for drawn in round {
+      picks += 1
+      batch = 2 * drawn.box + Int(drawn.is_second_batch)
+      pulls.push(pull_at(earlier + 1, picks, drawn.box, batch, Int(drawn.position % 10) + 1))
+    }
+
+    teams.add_round(pulls)
+    add_round_by_hand(edit routes, pulls)
+    expect teams.routes == routes
+  }
+}
