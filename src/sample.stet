@@ -37,7 +37,12 @@ spec fn published_picks(seed: Seed, ballot_count: Int, draws: Int) -> [(Int, Int
 
 pub fn hash_input(seed: Seed, draw: Int) -> Text { "{seed},{draw}" }
 
-pub fn hash_of(seed: Seed, draw: Int) -> [u8; 32] { sha256.sha256(hash_input(seed, draw)) }
+pub fn hash_of(seed: Seed, draw: Int) -> [u8; 32] {
+  // `published_picks` calls this too, so only this claim ties the picks to the published text.
+  claim result[..] == sha256.sha256_of(seed + "," + signed_decimal(draw))
+
+  sha256.sha256(hash_input(seed, draw))
+}
 
 fn remainder(hash: [u8; 32], divisor: Size) -> Int {
   require divisor >= 1
