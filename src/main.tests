@@ -2,8 +2,8 @@
 import sha256
 import tasks
 import server/scenarios {
-  checkpoint, close, power_loss, run_command, send_sigterm, start, udp_connect_to, udp_listen_at,
-  write_bytes, write_file,
+  checkpoint, close, power_loss, run_command, send_sigterm, set_disk_fault, start, udp_connect_to,
+  udp_listen_at, write_bytes, write_file,
 }
 
 with scenarios
@@ -325,6 +325,33 @@ test "a server whose port is taken doesn't add a round" {
     close("another program")
     restart(arguments(12))
     expect ask("INFO").contains("sample 12\nrounds 1")
+  })
+}
+
+test "a round that can't be saved isn't given out" {
+  with_server(() => {
+    route = walk(1)
+    send_sigterm()
+    set_disk_fault(:full)
+    since = checkpoint()
+    restart(arguments(40))
+    expect since.exit_codes() == [1] and ask("NEXT", "1 {route.1}") == ""
+
+    set_disk_fault(:ok)
+    restart(arguments(12))
+    expect walk(1) == route
+  })
+}
+
+test "damaged data isn't taken for a new audit" {
+  with_server(() => {
+    send_sigterm()
+
+    // The store alternates between two files. After one run, the audit is in the second.
+    (file, exit_code, reason) = each(("state.0", 2, "seed is {dice}"), ("state.1", 4, "damaged"))
+    write_file("data/{file}", "x".repeat(64))
+    refused = run_command(arguments(12, seed: "1"))
+    expect refused.exit_code == exit_code and refused.stderr.contains(reason)
   })
 }
 
