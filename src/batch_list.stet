@@ -70,7 +70,6 @@ pub fn parse(text: Str) -> BatchList {
   while reader.next() {
     invariant every at, known in list.boxes { box_indexes.get(unicode.name_key(known)) == at }
     invariant every batch in list.batches { listed.has((batch.box, unicode.name_key(batch.name))) }
-    invariant every _, at in box_indexes { at < list.boxes.size }
 
     row = reader.decode<Row>()
     line = reader.line

@@ -52,6 +52,8 @@ pub proof fn pages_give_the_route(audit: Audit, team: Int, walk: [Exchange]) {
     earlier = walk[..walk.size - 1]
     pages_give_the_route(audit, team, earlier)
     page_follows_its_bookmark(audit, team, earlier.flat_map(step => step.pulls()).size, latest)
+
+    // The latest page goes on from where the earlier ones stopped.
     prove given == earlier.flat_map(step => step.pulls()) + latest.pulls()
   }
 }

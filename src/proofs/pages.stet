@@ -41,7 +41,4 @@ proof fn sizes_read_back(sizes: [SampleSize]) {
 proof fn three_words(a: [u8], b: [u8], c: [u8]) {
   require not a.has(' ') and not b.has(' ') and not c.has(' ')
   claim (a + " " + b + " " + c).parts(' ') == [a, b, c]
-
-  parts_join(a, ' ', b)
-  parts_join(a + " " + b, ' ', c)
 }

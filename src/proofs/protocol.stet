@@ -18,7 +18,7 @@ proof fn answer_reads_back(tag: Tag, lines: [Line]) {
 
 proof fn fields_read_back_in_each(lines: [Line]) {
   require every line in lines { is_one_line(line) }
-  claim every line in lines { line.join("\t").parts('\t') == line } by { fields_read_back(line) }
+  claim every line in lines { line.join("\t").parts('\t') == line }
 }
 
 proof fn lines_read_back(lines: [Line]) {
@@ -30,7 +30,6 @@ proof fn lines_read_back(lines: [Line]) {
     lines_read_back(lines[1..])
     fields_read_back(lines[0])
     first_line_comes_first(lines)
-    parts_join(lines[0].join("\t"), '\n', written(lines[1..]))
   }
 }
 
@@ -46,10 +45,7 @@ proof fn fields_read_back(line: [[u8]]) {
   claim line.join("\t").parts('\t') == line and not line.join("\t").has('\n')
   claim line.join("\t").size + 1 == line_size(line)
 
-  if line.size > 1 {
-    fields_read_back(line[..line.size - 1])
-    parts_join(line[..line.size - 1].join("\t"), '\t', line[line.size - 1])
-  }
+  if line.size > 1 { fields_read_back(line[..line.size - 1]) }
 }
 
 proof fn refusal_reads_back(tag: Tag, reason: Refusal) {

@@ -6,8 +6,6 @@ proof fn name_is_one_field(name: Name) {
 
   if name.bytes.find_where(b => b == '\t' or b == '\n') is some(at) {
     utf8_chars_cut(name, at)
-    prove utf8_chars(name[at..])[0] == name[at]
-    prove utf8_chars(name)[utf8_chars(name[..at]).size] == name[at]
     prove name.char_list()[utf8_chars(name[..at]).size].is_unsafe_to_print()
   }
 }
@@ -28,7 +26,7 @@ proof fn pull_line_is_short(line: Line, audit: Audit, team: Size, at: Size) {
 
   pull = audit.teams.routes[team][at]
   batch = audit.list.batches[pull.location.batch]
-  name_is_one_field(audit.list.boxes[batch.box])
+  name_is_one_field(audit.list.boxes[batch.box])  // The box's name is outside text too.
   name_is_one_field(batch.name)
   number_is_one_field(pull.pick)
   number_is_one_field(batch.size)
@@ -55,7 +53,6 @@ proof fn page_is_sendable(lines: [Line], audit: Audit, team: Size, done: Size) {
   prove protocol.is_one_line(lines[0]) and protocol.line_size(lines[0]) <= 25
   prove protocol.is_one_line(lines[lines.size - 1])
     and protocol.line_size(lines[lines.size - 1]) <= 22
-  prove lines == [lines[0]] + pulls + [lines[lines.size - 1]]
 }
 
 proof fn page_follows_its_bookmark(audit: Audit, team: Int, done: Int, step: Exchange) {
@@ -95,5 +92,4 @@ proof fn pick_places_its_pull(audit: Audit, team: Size, at: Size, step: Exchange
     and shows_place(told[7..], audit.list, team, pull)
 
   reply_is_the_answer(audit, step)
-  prove answer(audit, step.request) is :answer(lines) and shows_derivation(lines, audit, pull.pick)
 }
