@@ -22,6 +22,9 @@ SPEC.md is a short brief, so these were decided here. The owner should check the
 5. A team's directions lead to the ballot that was drawn, counting from the nearer end of its stack.
 6. Only one team ever opens a box, and it opens it at most once in each round.
 7. Nobody can use the server to flood someone else: a reply is never larger than its request.
+8. A handheld that follows its pages is given its team's route exactly once, in order. An observer
+   is told the same ballot and team, and the round that added the pick.
+9. A round is saved before any of its picks is given out, and only by a server that has its port.
 
 ## Other rules
 - A list is known by its file's exact bytes, so a copy with other line endings is a different list.
@@ -36,5 +39,7 @@ SPEC.md is a short brief, so these were decided here. The owner should check the
 - A box is never split, so a team can have no picks, or far more than another.
 - A team finishes one round before it begins the next, even if that means opening a box again.
 - A page ends where a box is closed, unless one box fills the whole page.
+- A bookmark works in any audit that has the same list, seed and number of teams, and the same
+  rounds up to the bookmark's own, since those give the same pulls.
 - The server doesn't record what has been pulled. A handheld that loses its bookmark pages forward
   from `start`, and two handhelds that use one team's number get the same picks.

@@ -94,22 +94,54 @@ or is too small even for a refusal.
     python3 -c 'import hashlib; print(int(hashlib.sha256(b"3546311556112163624615351222,1").hexdigest(), 16) % 876 + 1)'
 
 ## What's proved
-- The picks follow from the draws' hashes as steps 2 and 3 say, and no ballot is picked twice. The
-  same seed and number of ballots give the same picks, however the sample was enlarged.
+**Picks and routes**
+- The picks follow from the seed and the number of ballots as steps 2 and 3 say, and no ballot is
+  picked twice. They're the same however the sample was enlarged.
 - A new round keeps every earlier pick's number, its team and its place in that team's route.
-- Each pick is in exactly one team's route, once.
+- Each pick is in exactly one team's route, once, in the round that added it.
 - The batch, position and count in a route lead to the ballot that was drawn, and no count goes past
-  the middle of its stack.
+  the middle of its stack. No two boxes have the same name, and nor do two batches in a box.
 - A box is in only one team's route, which doesn't leave it and come back within a round.
-- A page is empty only at the end of a route.
-- A well-formed request gets `wrong_list` exactly when its `list` differs from the server's.
-- A reply is never larger than its request.
+
+**Requests and replies,** from the bytes of one to the bytes of the other
+- A well-formed request gets `wrong_list` exactly when its `list` differs from the server's, and no
+  datagram gets `OK` without the whole of the right `list`.
+- A handheld that follows its pages from `start` is given its team's route, once and in order, and
+  gets an empty page only at the end. A line says `close` exactly when it's the round's last from
+  that box.
+- `PICK` answers for every pick in the sample, with its true draw, hash, ballot and round. It names
+  the same box, batch, position, count and team as `NEXT` does.
+- A bookmark is accepted only if it's the one that this audit gives that team for that many pulls,
+  and it stands for the same pulls after the sample is enlarged. Its check hashes a different text
+  if the list, the seed, the number of teams, the team, the count or a round up to its own differs.
+- A padded request never gets `needs_padding`, and no name can split a line or a field.
+- No datagram can make the working out of its reply panic or hang. The server sends nothing over UDP
+  but those replies, one for each, to the sender. None is larger than its request.
+
+**Starting**
 - The check at startup refuses exactly those terms that change the seed, list or number of teams, or
   shrink the sample.
+- No save changes the terms or an earlier round, or adds a round with no picks. The store also checks
+  this at each save.
+- No round is saved until the port is open. The audit that's served has the terms and the rounds
+  that were saved.
 
-The store also checks, at each save, that the terms and the earlier rounds haven't changed.
+**Where the proofs stop**
+- They assume that the store works as its authors say, and they take the command line, the file and
+  each datagram as the libraries hand them over.
+- They start from the list as it was read. That it has the CSV's rows, in order, is only tested.
+- A bookmark's check is 32 bits of a hash of public facts. So a wrong bookmark passes about one time
+  in four billion, and anyone can make a right one.
+- The claim about following pages is about one run of the server. A walk that spans a restart also
+  relies on getting the same routes back, which is only tested.
+- They don't say that a reply arrives, or that drawing the sample ever finishes.
 
-The rest is only tested: the text that's hashed, reading the CSV and requests, writing routes and
-derivations into replies, the `keep` and `close` marks, bookmarks, how evenly the work is shared, and
-getting the same routes back after a restart, a crash or a power failure. test/largest.py compares
-the pages for a million picks with a separate implementation in Python.
+**Only tested**
+- Which team gets a box (step 4), how evenly that shares the work, and the order of pulls within a
+  box. src/teams.tests compares these with a plain version. Routes aren't saved, so a build that
+  changed them mustn't be started on an audit that's under way.
+- Getting the same routes back after a restart, a crash or a power failure, and refusing to start on
+  a full disk or damaged data.
+- `INFO`'s numbers, and the replies to requests that are malformed or not padded.
+
+test/largest.py compares the pages for a million picks with a separate implementation in Python.

@@ -1,5 +1,4 @@
-// What a client is promised over several requests, in terms of the datagrams that it sends and
-// gets.
+// What a client is promised over several requests, in terms of the datagrams that are exchanged.
 part of replies
 
 // A datagram from a client, and what the server sent back.
