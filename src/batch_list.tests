@@ -45,6 +45,21 @@ expect parse(with_header("A,1,5\na,2,5\n")) fails BadLine { line: 3, mistake: :r
 expect parse("box,batch\nA,1\n") fails csv.RecordError { column: "ballots", .. }
 expect parse(with_header("A,1\n")) fails csv.ParseError { line: 2, .. }
 
+test "two names that read the same on a label aren't two boxes, or two batches" {
+  other = each("Box\u{a0}A-1", "Box  A-1", "\u{feff}Box A-1", "Box A\u{2013}1", "Box A-\u{ff11}")
+  expect parse(with_header("Box A-1,1,200\n{other},2,200\n")) fails BadLine {
+    line: 3,
+    mistake: :respelled_box,
+  }
+
+  expect parse(with_header("North,Box A-1,200\nNorth,{other},200\n")) fails BadLine {
+    line: 3,
+    mistake: :repeated_batch,
+  }
+}
+
+expect parse(with_header("\u{200b},1,5\n")) fails BadLine { line: 2, mistake: :bad_name }
+
 test "ballots are numbered through the batches, past any that are empty" (sizes: List<u8>) {
   var rows = ""
   for at, size in sizes { rows.add("box {at % 3},{at},{size % 5}\n") }
