@@ -76,3 +76,63 @@ test "ballots are numbered through the batches, past any that are empty" (sizes:
 
   expect ballot == list.ballot_count
 }
+
+// What's written on a box or a batch. A person would tell each of these from the others.
+const labels: List<Text> = ["A 1", "A1", "A-1", "A 1 1", "A 11", "É 1", "E 1", "Ann's 1"]
+
+// How a label may come out when it's typed, pasted or exported.
+type Typing =
+  | exact
+  | lower_case
+  | separate_accents
+  | full_width
+  | no_break_spaces
+  | double_spaces
+  | typeset
+  | invisible(at: u8)
+
+fn typed(label: Str, typing: Typing) -> Text {
+  match typing {
+    :exact => label
+    :lower_case => unicode.lower(label)
+    :separate_accents => unicode.nfd(label)
+    :full_width => label.replace("1", "\u{ff11}").replace(" ", "\u{3000}")
+    :no_break_spaces => label.replace(" ", "\u{a0}").replace("-", "\u{2011}")
+    :double_spaces => label.replace(" ", "  ")
+    :typeset => label.replace("-", "\u{2013}").replace("'", "\u{2019}")
+    :invisible(at) => {
+      start = label.first_bytes(Int(at) % (label.size + 1))
+      "{start}\u{200b}{label[start.size..]}"
+    }
+  }
+}
+
+type Label = Size where it < 8
+type TypedRow { box: Label, box_typing: Typing, batch: Label, batch_typing: Typing }
+type TypedRows = List<TypedRow> where it.size <= 5
+
+test "a list has one box and one batch for each label, or else it's refused" (rows: TypedRows) {
+  var text = with_header(""), spellings = Map<Label, Text>(), stacks_seen = Set<(Label, Label)>()
+  for at, row in rows {
+    box = typed(labels[row.box], row.box_typing)
+    text.add("{box},{typed(labels[row.batch], row.batch_typing)},5\n")
+    is_respelled = spellings.get_or_insert(row.box, box) != box
+    if is_respelled or not stacks_seen.add((row.box, row.batch)) {
+      mistake: Mistake = if is_respelled { :respelled_box } else { :repeated_batch }
+      expect parse(text) fails BadLine { line: at + 2, mistake }
+      return
+    }
+  }
+
+  list = parse(text)
+  expect list.boxes == spellings.values() and list.batches.size == rows.size
+}
+
+test "no space or invisible character makes a new box, or a name by itself" {
+  for code in 0..=0x10ffff {
+    c = Char.of(u32(code)) else continue
+    if not c.is_space() and not unicode.is_default_ignorable(c) { continue }
+    expect parse(with_header("A 1,1,5\n\"A {c}1\",2,5\n")) fails BadLine { line: 3, .. }
+    expect parse(with_header("\"{c}\",1,5\n")) fails BadLine { line: 2, mistake: :bad_name }
+  }
+}
