@@ -29,8 +29,10 @@ SPEC.md is a short brief, so these were decided here. The owner should check the
 ## Other rules
 - A list is known by its file's exact bytes, so a copy with other line endings is a different list.
   A refusal doesn't give the right fingerprint, so that a handheld can't adopt it without the list.
-- Names are trimmed, and may not hold control characters. A list is refused if it repeats a batch
-  within a box, or spells one box in two ways, such as `a1` and `A1`. A batch may be empty.
+- Names are trimmed, and may not be blank or hold control characters. A batch may be empty.
+- A list is refused if it repeats a batch within a box, or spells one box in two ways. Two names are
+  the same if they differ only in case, invisible characters, the kind or number of spaces between
+  words, or the style of a letter, dash or apostrophe, as a full-width `Ａ` does from `A`.
 - Leading zeros in a seed count. No minimum length is enforced, so roll the 20 digits that are usual.
 - A route takes boxes and batches in the list's order. Within a stack it counts inward from the top,
   and then from the bottom. A stack's middle ballot is counted from the top.

@@ -29,13 +29,14 @@ pub type BatchList {
 }
   claim @ballot_count == @batches.sum(batch => batch.size)
   claim every batch in @batches { batch.box < @boxes.size }
-  // Teams go by names, so no two boxes have the same one, and nor do two batches in a box.
+  // Teams go by names, so no two boxes' names read the same, and nor do two batches' in a box.
   claim every later, name in @boxes {
-    every earlier in 0..later { @boxes[earlier] != name }
+    every earlier in 0..later { label_key(@boxes[earlier]) != label_key(name) }
   }
   claim every later, batch in @batches {
     every earlier in 0..later {
-      @batches[earlier].box != batch.box or @batches[earlier].name != batch.name
+      @batches[earlier].box != batch.box
+        or label_key(@batches[earlier].name) != label_key(batch.name)
     }
   }
   claim @starts.size == @batches.size
@@ -45,9 +46,9 @@ pub type BatchList {
 pub data Location { box: Size, batch: Size, position: Int, directions: Directions }
 
 pub table Mistake | message: Str {
-  bad_name        | "a name takes 1 to 40 bytes, and no control characters"
+  bad_name        | "a name takes up to 40 bytes, can't be blank, and has no control characters"
   bad_size        | "a batch holds a whole number of ballots, from 0 to 1000000"
-  respelled_box   | "an earlier line spells this box's name differently"
+  respelled_box   | "an earlier line spells this box's name differently, perhaps invisibly"
   repeated_batch  | "an earlier line has the same box and batch"
 }
 
@@ -68,8 +69,8 @@ pub fn parse(text: Str) -> BatchList {
   var box_indexes = Map<Text, Size>(), listed = Set<(Size, Text)>()
   var reader = csv.named_reader(text, ',')
   while reader.next() {
-    invariant every at, known in list.boxes { box_indexes.get(unicode.name_key(known)) == at }
-    invariant every batch in list.batches { listed.has((batch.box, unicode.name_key(batch.name))) }
+    invariant every at, known in list.boxes { box_indexes.get(label_key(known)) == at }
+    invariant every batch in list.batches { listed.has((batch.box, label_key(batch.name))) }
 
     row = reader.decode<Row>()
     line = reader.line
@@ -78,12 +79,10 @@ pub fn parse(text: Str) -> BatchList {
     size = parse_size(row.ballots) else fail BadLine { line, mistake: :bad_size }
 
     // If "a1" and "A1" counted as two boxes, two teams could be sent to the same one.
-    box = box_indexes.get_or_insert(unicode.name_key(box_name), list.boxes.size)
+    box = box_indexes.get_or_insert(label_key(box_name), list.boxes.size)
     if box == list.boxes.size { list.boxes.push(box_name) }
     if list.boxes[box] != box_name { fail BadLine { line, mistake: :respelled_box } }
-    if not listed.add((box, unicode.name_key(name))) {
-      fail BadLine { line, mistake: :repeated_batch }
-    }
+    if not listed.add((box, label_key(name))) { fail BadLine { line, mistake: :repeated_batch } }
 
     list.add(Batch { box, name, size })
   }
@@ -91,13 +90,39 @@ pub fn parse(text: Str) -> BatchList {
   list
 }
 
-fn parse_name(cell: Str) -> Name? { Name.of(unicode.trim(cell)) }
+fn parse_name(cell: Str) -> Name? {
+  name = try Name.of(unicode.trim(cell))
+  if label_key(name).is_empty() { none } else { name }
+}
+
+// What's left of a name without the differences that a team wouldn't notice on a label: case,
+// invisible characters, the kind and number of spaces, and the style of a letter, dash or
+// apostrophe.
+fn label_key(name: Str) -> Text {
+  // The claims that compare names assume that this returns.
+  claim never panics
+  claim terminates
+
+  var plain = ""
+  for c in unicode.nfkd(name).chars {
+    if unicode.is_default_ignorable(c) { continue }
+    plain.push_char(match c {
+      '\u{2010}'..='\u{2015}' | '\u{2212}' => '-'
+      '\u{2018}' | '\u{2019}' => '\''
+      else => c
+    })
+  }
+
+  unicode.name_key(unicode.words(plain).join(" "))
+}
 
 fn parse_size(cell: Str) -> BatchSize? { BatchSize.of(try cell.trim().parse_digits(10)) }
 
 fn BatchList.add(edit self, take batch: Batch) {
   require batch.box < @boxes.size
-  proved require every other in @batches { other.box != batch.box or other.name != batch.name }
+  proved require every other in @batches {
+    other.box != batch.box or label_key(other.name) != label_key(batch.name)
+  }
 
   @starts.push(@ballot_count)
   @ballot_count += batch.size
