@@ -136,3 +136,9 @@ test "no space or invisible character makes a new box, or a name by itself" {
     expect parse(with_header("\"{c}\",1,5\n")) fails BadLine { line: 2, mistake: :bad_name }
   }
 }
+
+test "a row isn't lost between two ditto marks" {
+  in_names = "box,batch,ballots\nA,1,50\n\",2,50\n\",3,50\n"
+  in_notes = "box,batch,ballots,note\nA,1,50,sealed\nB,1,50,\"\nC,1,50,\nD,1,50,\"\n"
+  expect parse(each(in_names, in_notes)) fails BadLine { line: 3, .. }
+}
