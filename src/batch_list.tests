@@ -142,3 +142,39 @@ test "a row isn't lost between two ditto marks" {
   in_notes = "box,batch,ballots,note\nA,1,50,sealed\nB,1,50,\"\nC,1,50,\nD,1,50,\"\n"
   expect parse(each(in_names, in_notes)) fails BadLine { line: 3, .. }
 }
+
+// Returns a header and three batches of 50, with a column of notes at `note_at`.
+fn cells_with_notes(note_at: Size) -> List<List<Text>> {
+  var lines: List<List<Text>> = [
+    ["box", "batch", "ballots"],
+    ["A", "1", "50"],
+    ["B", "1", "50"],
+    ["C", "1", "50"],
+  ]
+  for edit line in lines { line.insert(note_at, "note") }
+  lines
+}
+
+fn file_of(lines: [List<Text>]) -> Text { lines.map(line => line.join(",") + "\n").join("") }
+
+test "wherever two stray quotes are, a list has the ballots of every line or is refused" {
+  note_at = each(0..4)
+  for first in 0..16 {
+    for second in first..16 {
+      for (opening, closing) in [("\"", "\""), ("\"torn", "12\"")] {
+        var lines = cells_with_notes(note_at)
+        lines[first / 4][first % 4] = opening
+        lines[second / 4][second % 4] = closing
+        list = parse(file_of(lines)) catch _ { continue }
+        expect list.boxes == ["A", "B", "C"] and list.ballot_count == 150
+      }
+    }
+  }
+}
+
+test "a quoted note may have commas, quotes or several lines" {
+  (note_at, line) = (each(0..4), each(0..4))
+  var lines = cells_with_notes(note_at)
+  lines[line][note_at] = each("\"a, b, c, d, e\"", "\"\"\"\"", "\"sealed,\nby Ann, Bob\"")
+  expect parse(file_of(lines)).ballot_count == 150
+}
