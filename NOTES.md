@@ -33,6 +33,8 @@ SPEC.md is a short brief, so these were decided here. The owner should check the
 - A list is refused if it repeats a batch within a box, or spells one box in two ways. Two names are
   the same if they differ only in case, invisible characters, the kind or number of spaces between
   words, or the style of a letter, dash or apostrophe, as a full-width `Ａ` does from `A`.
+- A list is refused if a quoted cell has a line break and as many commas as a row, since two stray
+  quotes may be hiding rows in it. That goes for the columns that are otherwise ignored too.
 - Leading zeros in a seed count. No minimum length is enforced, so roll the 20 digits that are usual.
 - A route takes boxes and batches in the list's order. Within a stack it counts inward from the top,
   and then from the bottom. A stack's middle ballot is counted from the top.

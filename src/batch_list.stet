@@ -50,6 +50,7 @@ pub table Mistake | message: Str {
   bad_size        | "a batch holds a whole number of ballots, from 0 to 1000000"
   respelled_box   | "an earlier line spells this box's name differently, perhaps invisibly"
   repeated_batch  | "an earlier line has the same box and batch"
+  stray_quote     | "a quote on this line isn't closed until a later one, and may be hiding a row"
 }
 
 pub data BadLine { line: Size, mistake: Mistake }
@@ -68,12 +69,16 @@ pub fn parse(text: Str) -> BatchList {
   var list = BatchList { fingerprint: sha256.sha256(text) }
   var box_indexes = Map<Text, Size>(), listed = Set<(Size, Text)>()
   var reader = csv.named_reader(text, ',')
+  if may_hide_a_row(reader.names) { fail BadLine { line: reader.line, mistake: :stray_quote } }
+
   while reader.next() {
     invariant every at, known in list.boxes { box_indexes.get(label_key(known)) == at }
     invariant every batch in list.batches { listed.has((batch.box, label_key(batch.name))) }
 
-    row = reader.decode<Row>()
     line = reader.line
+    if may_hide_a_row(reader.row) { fail BadLine { line, mistake: :stray_quote } }
+
+    row = reader.decode<Row>()
     box_name = parse_name(row.box) else fail BadLine { line, mistake: :bad_name }
     name = parse_name(row.batch) else fail BadLine { line, mistake: :bad_name }
     size = parse_size(row.ballots) else fail BadLine { line, mistake: :bad_size }
@@ -88,6 +93,12 @@ pub fn parse(text: Str) -> BatchList {
   }
 
   list
+}
+
+// CSV takes all that's between two stray quotes, such as ditto marks, for one cell. If the row
+// still has the right number of cells, then that cell has taken in a whole row's commas.
+fn may_hide_a_row(cells: [Text]) -> Bool {
+  cells.any(cell => cell.has('\n') and cell.count(",") >= cells.size - 1)
 }
 
 fn parse_name(cell: Str) -> Name? {

@@ -157,7 +157,7 @@ fn cells_with_notes(note_at: Size) -> List<List<Text>> {
 
 fn file_of(lines: [List<Text>]) -> Text { lines.map(line => line.join(",") + "\n").join("") }
 
-test "wherever two stray quotes are, a list has the ballots of every line or is refused" {
+test "a list is refused wherever two stray quotes are" {
   note_at = each(0..4)
   for first in 0..16 {
     for second in first..16 {
@@ -165,12 +165,13 @@ test "wherever two stray quotes are, a list has the ballots of every line or is 
         var lines = cells_with_notes(note_at)
         lines[first / 4][first % 4] = opening
         lines[second / 4][second % 4] = closing
-        list = parse(file_of(lines)) catch _ { continue }
-        expect list.boxes == ["A", "B", "C"] and list.ballot_count == 150
+        expect parse(file_of(lines)) fails _
       }
     }
   }
 }
+
+expect parse("\nbox,batch,ballots,\"\nA,1,50,\"\n") fails BadLine { line: 2, mistake: :stray_quote }
 
 test "a quoted note may have commas, quotes or several lines" {
   (note_at, line) = (each(0..4), each(0..4))
