@@ -4,6 +4,7 @@ import codec
 import io
 import net
 import serving
+import sha256
 import system
 import tasks
 import server/config
@@ -47,6 +48,13 @@ claim before serve(_, audit) {
 }
 
 fn load_list(file: Path) -> BatchList {
+  // Clients hash their own copy of the file, so nothing may tidy its bytes first.
+  claim if succeeds {
+    any io.read_text(path) returned text {
+      path == file and result.fingerprint[..] == sha256.sha256_of(text)
+    }
+  }
+
   batch_list.parse(io.read_text(file, max_list_bytes)) catch e {
     fail config.exit_error(2, "can't use the batch list: {system.unquoted_line("{e}")}")
   }
@@ -54,7 +62,9 @@ fn load_list(file: Path) -> BatchList {
 
 fn next_datagram(socket: net.Socket) -> tasks.Next<Datagram> {
   claim if result is :ok(datagram) {
-    last Udp.receive returned :ok(_, sender) and datagram.sender == sender
+    last Udp.receive(_, received) returned :ok(_, sender)
+      and datagram.sender == sender
+      and datagram.bytes == received
   }
 
   var bytes = List<u8>()
@@ -87,7 +97,14 @@ fn serve(socket: net.Socket, audit: Audit) {
       tasks.workers<Datagram>(
         limits: tasks.request_limits,
         () => next_datagram(socket),
-        datagram => handle_datagram(socket, audit, datagram),
+        datagram => {
+          claim handle_datagram.calls.size == 1
+          claim before handle_datagram(_, served, handled) {
+            served == audit and handled == datagram
+          }
+
+          handle_datagram(socket, audit, datagram)
+        },
       )
       tasks.is_canceled()
     },
@@ -98,6 +115,8 @@ fn serve(socket: net.Socket, audit: Audit) {
 
 // Saves this run's terms before any pick is given out, and then draws every round so far.
 fn resume_audit(take list: BatchList, options: Options) -> Audit {
+  // No server could start again after saving a round that can't be drawn.
+  proved require options.sample <= list.ballot_count
   claim before terms.save(saved, size) {
     saved == Terms { list: old list.fingerprint, seed: options.seed, team_count: options.teams }
       and size == options.sample

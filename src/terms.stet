@@ -57,7 +57,7 @@ fn State.agree_to(edit self, terms: Terms, size: SampleSize) fails Conflict {
   spec keeps_terms = old @terms is none or old @terms == terms
   claim succeeds == (keeps_terms and size >= ((old @round_sizes).last() else 0))
   claim if succeeds { @terms == terms and @round_sizes.last() == size }
-  claim (old @round_sizes).is_prefix_of(@round_sizes)
+  claim @round_sizes == old @round_sizes or @round_sizes == old @round_sizes + [size]
 
   if @terms is some(saved) {
     if terms.list != saved.list { fail :other_list }
@@ -75,6 +75,9 @@ fn State.agree_to(edit self, terms: Terms, size: SampleSize) fails Conflict {
 pub fn save(terms: Terms, size: SampleSize) -> List<SampleSize> {
   claim before State.agree_to(_, asked, _) { asked == terms }
   claim if succeeds { State.agree_to returned _ and result.last() == size }
+  claim if succeeds {
+    any State.agree_to(agreed) returned _ { result == agreed.round_sizes }
+  }
 
   database.change(rules.no_caller(), (state, _) => {
     state.agree_to(terms, size)
