@@ -41,10 +41,15 @@ fn send(client: Str, datagram: [u8]) -> Text {
   write_bytes(client, datagram, 1s).bytes().utf8_lossy()
 }
 
-// Sends a padded request that's tagged t1, and returns the reply with spaces for its tabs.
+// Sends a padded request under a new tag, and ignores replies that have another, as a handheld
+// does. Returns the reply with t1 for its tag, and spaces for its tabs.
 fn ask(verb: Str, rest: Str = "", client: Str = "client", list: Str = batches) -> Text {
-  request = "{verb} t1 {fingerprint(list)} {rest}"
-  send(client, request.pad_end(protocol.max_datagram_size)).replace("\t", " ").trim_end()
+  tag = "at{checkpoint().at}"
+  request = "{verb} {tag} {fingerprint(list)} {rest}"
+  var reply = send(client, request.pad_end(protocol.max_datagram_size))
+  while reply != "" and reply.words().get(1) != tag { reply = send(client, "") }
+
+  reply.replace(tag, "t1").replace("\t", " ").trim_end()
 }
 
 // Follows a team's pages to the end. Returns its `pull` lines, and its last bookmark.
@@ -372,6 +377,18 @@ test "whatever fails while the sample is enlarged, no pick that was given out mo
     }
 
     expect page == "" or ask("INFO").contains("rounds 3")
+  })
+}
+
+test "a handheld can tell a second reply to its last request from the answer to its next" {
+  with_server(() => {
+    page = simulate(replay: "error(Disk.read_at, 1, failed(other)), repeated(datagram, 1)", () => {
+      restart(arguments(20))
+      ask("NEXT", "1 start")
+    })
+
+    expect ask("NEXT", "1 start") == page
+    expect ask("INFO").contains("sample 20\nrounds 2")
   })
 }
 
