@@ -13,6 +13,18 @@ SPEC.md is a short brief, so these were decided here. The owner should check the
   out real requests while it lasts, so use a network that you trust.
 - **Can the number of teams change during an audit?** We assume not, since that would move ballots
   from one team to another. Any crew can take over a team's number.
+- **Will the server be upgraded during an audit?** We assume not. Routes aren't saved, so a build
+  that gave out boxes another way would accept the old bookmarks, and silently skip some picks and
+  repeat others. The alternative is to save a hash of each round's routes, and refuse to start if
+  it differs.
+- **Does someone check the list's totals before the seed is rolled?** We assume so. A row of totals
+  that names a box and a batch counts as a batch, a file that's cut short may still be a valid
+  list, and `01` and `1`, `A 1` and `A1`, or a Latin and a Cyrillic `A` are two boxes. The
+  alternative is to require the expected numbers of boxes and ballots as options.
+- **Is a record of each round's size kept outside the data folder?** We assume so. If the folder is
+  lost, restored from an old copy, or cut short in its last save after a crash, the server starts
+  without those rounds. A lost first round takes the seed, list and number of teams with it. The
+  alternative is to give every round's size on the command line, and check them against the folder.
 
 ## Rules that must always hold
 1. The same seed and batch list always give the same picks, and anyone can work them out.

@@ -41,7 +41,8 @@ sheets as ballots, in this round and in later ones.
 *round*, whose picks go at the end of each team's route, and handhelds go on from where they were.
 The `--data` folder remembers the audit, so the server won't start with another seed, list or number
 of teams, or a smaller sample. Keep that folder until the audit is over. With `DATA_THERE=1` in the
-environment, a mistyped folder is an error and not a new audit.
+environment, a mistyped folder is an error and not a new audit. If the folder is lost, start the
+server with each `--sample` that it had, in order, to get the same routes back.
 
 The exit code is 2 for a bad option or list, 3 if the data is in use, 4 if it's damaged, and 1 for
 any other failure. The limits are 1,000,000 picks, 1,000 teams, 1,000,000 ballots in a batch, 100
@@ -101,6 +102,7 @@ or is too small even for a refusal.
 - Each pick is in exactly one team's route, once, in the round that added it.
 - The batch, position and count in a route lead to the ballot that was drawn, and no count goes past
   the middle of its stack. No two boxes have the same name, and nor do two batches in a box.
+  Which spellings count as the same name (see NOTES.md) is only tested.
 - A box is in only one team's route, which doesn't leave it and come back within a round.
 
 **Requests and replies,** from the bytes of one to the bytes of the other
@@ -123,13 +125,14 @@ or is too small even for a refusal.
   shrink the sample.
 - No save changes the terms or an earlier round, or adds a round with no picks. The store also checks
   this at each save.
-- No round is saved until the port is open. The audit that's served has the terms and the rounds
-  that were saved.
+- No round is saved until the port is open, or if it has more picks than the list has ballots. The
+  audit that's served has the terms and all the rounds that were saved.
 
 **Where the proofs stop**
 - They assume that the store works as its authors say, and they take the command line, the file and
   each datagram as the libraries hand them over.
-- They start from the list as it was read. That it has the CSV's rows, in order, is only tested.
+- They start from the list as it was read. That it has the CSV's rows, in order, and that stray
+  quotes can't hide one, is only tested.
 - A bookmark's check is 32 bits of a hash of public facts. So a wrong bookmark passes about one time
   in four billion, and anyone can make a right one.
 - The claim about following pages is about one run of the server. A walk that spans a restart also
@@ -141,7 +144,8 @@ or is too small even for a refusal.
   box. src/teams.tests compares these with a plain version. Routes aren't saved, so a build that
   changed them mustn't be started on an audit that's under way.
 - Getting the same routes back after a restart, a crash or a power failure, and refusing to start on
-  a full disk or damaged data.
+  a full disk or damaged data. After a crash, data that's cut short in its last save is taken for a
+  save that never finished, so the server logs that and starts without it.
 - `INFO`'s numbers, and the replies to requests that are malformed or not padded.
 
 test/largest.py compares the pages for a million picks with a separate implementation in Python.
