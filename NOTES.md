@@ -1,30 +1,7 @@
 # Notes
 
 ## Open questions
-SPEC.md is a short brief, so these were decided here. The owner should check them.
-
-- **Does a team leave a placeholder sheet where it pulls a ballot?** We assume so. Every count is
-  of the stack as the batch list describes it, so a missing sheet would shift later counts.
-- **Which sampling method does the jurisdiction require?** We use Rivest's SHA-256 sampler, which
-  observers can run with their own tools, and we never pick a ballot twice. An audit whose
-  statistics assume sampling with replacement would also need the repeated draws.
-- **Do handhelds have to sign in?** We assume not. All that the server says follows from public
-  facts, and no request changes anything. Replies aren't signed, and a flood of datagrams can crowd
-  out real requests while it lasts, so use a network that you trust.
-- **Can the number of teams change during an audit?** We assume not, since that would move ballots
-  from one team to another. Any crew can take over a team's number.
-- **Will the server be upgraded during an audit?** We assume not. Routes aren't saved, so a build
-  that gave out boxes another way would accept the old bookmarks, and silently skip some picks and
-  repeat others. The alternative is to save a hash of each round's routes, and refuse to start if
-  it differs.
-- **Does someone check the list's totals before the seed is rolled?** We assume so. A row of totals
-  that names a box and a batch counts as a batch, a file that's cut short may still be a valid
-  list, and `01` and `1`, `A 1` and `A1`, or a Latin and a Cyrillic `A` are two boxes. The
-  alternative is to require the expected numbers of boxes and ballots as options.
-- **Is a record of each round's size kept outside the data folder?** We assume so. If the folder is
-  lost, restored from an old copy, or cut short in its last save after a crash, the server starts
-  without those rounds. A lost first round takes the seed, list and number of teams with it. The
-  alternative is to give every round's size on the command line, and check them against the folder.
+None.
 
 ## Rules that must always hold
 1. The same seed and batch list always give the same picks, and anyone can work them out.
@@ -37,8 +14,31 @@ SPEC.md is a short brief, so these were decided here. The owner should check the
 8. A handheld that follows its pages is given its team's route exactly once, in order. An observer
    is told the same ballot and team, and the round that added the pick.
 9. A round is saved before any of its picks is given out, and only by a server that has its port.
+10. If a total is given, no pick is ever given out from a list that disagrees with it.
+11. Once a round is saved, every server that starts on that folder gives each team the same pulls
+    for it, in the same order.
+12. A start that's refused for its totals or its routes doesn't begin an audit or add a round.
 
 ## Other rules
+- A team leaves a placeholder sheet where it pulls a ballot, so every count is of the stack as the
+  batch list describes it.
+- The required method is Rivest's SHA-256 sampler, without repeats.
+- Handhelds don't sign in, and the network is trusted. Replies aren't signed, and a flood of
+  datagrams can crowd out real requests while it lasts.
+- The number of teams is fixed for an audit. Any crew can take over a team's number.
+- The supervisor writes each round's size in the audit's minutes, and restores a lost folder from
+  those. The server can't tell that its folder was lost, replaced by an old copy, or cut short in
+  its last save after a crash, and starts without those rounds.
+- `--ballots` and `--boxes` are checked at each start that gives them, and aren't saved. If both
+  disagree with the list, the message names both.
+- Totals are counted as `INFO` counts them. A row of totals that names a box and a batch is a batch,
+  a box with no ballots is a box, and `01` and `1`, `A 1` and `A1`, or a Latin and a Cyrillic `A`
+  are two boxes.
+- A build that would change a saved round's routes exits with code 2, names the first such round,
+  and says to go back to the earlier build. Two routes are the same if each place in them has the
+  same pick, box and batch names, batch size, position, end and count.
+- A folder from before routes were checked takes its routes from the first build that starts on it
+  and checks them, and is protected from then on.
 - A list is known by its file's exact bytes, so a copy with other line endings is a different list.
   A refusal doesn't give the right fingerprint, so that a handheld can't adopt it without the list.
 - Names are trimmed, and may not be blank or hold control characters. A batch may be empty.
