@@ -8,10 +8,16 @@ Observers can ask how any pick was derived, and check it with their own tools.
 Build it with `stet build`, and start it:
 
     tmp/main --listen 127.0.0.1:7400 --batches example/batches.csv --data data \
-      --seed 3546311556112163624615351222 --sample 12 --teams 2
+      --ballots 876 --boxes 3 --seed 3546311556112163624615351222 --sample 12 --teams 2
 
-The batch list is CSV with the columns `box`, `batch` and `ballots`. Other columns are ignored. To
-ask the server something, from bash in another terminal:
+The batch list is CSV with the columns `box`, `batch` and `ballots`. Other columns are ignored.
+
+**Take the numbers for `--ballots` and `--boxes` from the center's own records, and not from the
+list.** The server won't start on a list that has another number, as it may if it has a row of totals
+or was cut short. Either option may be left out, at any start. Every start that succeeds prints the
+list's totals, as in `boxes 3, batches 4, ballots 876`.
+
+To ask the server something, from bash in another terminal:
 
     list=$(sha256sum example/batches.csv | cut -c1-64)
     ask() {

@@ -22,6 +22,8 @@ const max_list_bytes = 16 << 20
 data Options is cli.Cli {
   listen: net.Address,  // where handhelds and observers send their requests
   batches: cli.File,    // the batch list, as CSV with the columns box, batch and ballots
+  ballots: Int?,        // how many ballots the list must have, by the center's own records
+  boxes: Int?,          // how many boxes the list must have, by the center's own records
   seed: Seed,           // the digits that were rolled in public
   sample: SampleSize,   // how many ballots to pull in all. Raise it to add a round
   teams: TeamCount,     // how many teams pull them
@@ -47,6 +49,22 @@ claim before serve(_, audit) {
     and audit.teams.routes.size == saved.team_count
 }
 
+// Nothing is saved or served from a list that disagrees with a total on the command line.
+claim before terms.save(_, _) {
+  last cli.read<Options>(_, _, _, _, _) returned options
+    and last load_list(_) returned list
+    and has_totals(list, options)
+}
+
+claim before serve(_, audit) {
+  last cli.read<Options>(_, _, _, _, _) returned options and has_totals(audit.list, options)
+}
+
+spec fn has_totals(list: BatchList, options: Options) -> Bool {
+  (options.ballots is none or options.ballots == list.batches.sum(batch => batch.size))
+    and (options.boxes is none or options.boxes == list.boxes.size)
+}
+
 fn load_list(file: Path) -> BatchList {
   // Clients hash their own copy of the file, so nothing may tidy its bytes first.
   claim if succeeds {
@@ -58,6 +76,28 @@ fn load_list(file: Path) -> BatchList {
   batch_list.parse(io.read_text(file, max_list_bytes)) catch e {
     fail config.exit_error(2, "can't use the batch list: {system.unquoted_line("{e}")}")
   }
+}
+
+// A list can be well formed and still have a row too many, or have been cut short.
+fn check_totals(list: BatchList, options: Options) {
+  claim succeeds == has_totals(list, options)
+
+  var mismatches = List<Text>()
+  if options.ballots is some(given) and given != list.ballot_count {
+    mismatches.push("--ballots is {given}, but the list has {list.ballot_count}")
+  }
+
+  if options.boxes is some(given) and given != list.boxes.size {
+    mismatches.push("--boxes is {given}, but the list has {list.boxes.size}")
+  }
+
+  if not mismatches.is_empty() {
+    fail config.exit_error(2, system.unquoted_line(mismatches.join("; ")))
+  }
+}
+
+fn totals_line(list: BatchList) -> LogLine {
+  "boxes {list.boxes.size}, batches {list.batches.size}, ballots {list.ballot_count}"
 }
 
 fn next_datagram(socket: net.Socket) -> tasks.Next<Datagram> {
@@ -138,6 +178,7 @@ fn resume_audit(take list: BatchList, options: Options) -> Audit {
 fn main() {
   options = cli.read<Options>("ballots")
   list = load_list(options.batches.path())
+  check_totals(list, options)
   if options.sample > list.ballot_count {
     fail config.exit_error(2, "--sample is more than the list's {list.ballot_count} ballots")
   }
@@ -151,6 +192,7 @@ fn main() {
     database.upkeep().run(() => {
       audit = resume_audit(list, options)
       Console.line("batch list {system.unquoted_line(codec.hex(audit.list.fingerprint))}")
+      Console.line(totals_line(audit.list))
       Console.line("round {audit.round_sizes.size}, with {audit.sample.picks.size} picks in all")
       Console.line("listening on {options.listen.line_with_port(port)}")
       serve(socket, audit)

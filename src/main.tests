@@ -313,6 +313,99 @@ test "the server doesn't start on terms that would change an earlier pick" {
   })
 }
 
+// The tests below give the list as example/batches.csv has it, with a newline at its end.
+const example = "{batches}\n"
+
+// The server hasn't been started yet, so there's no data folder.
+fn with_list(list: Str, scene: fn()) {
+  scenarios.run(main, autostart: false, files: [("batches.csv", list)], scene)
+}
+
+// Starts the server, and returns the line that it prints after the list's fingerprint.
+fn totals_printed_by(command_line: Str) -> Text {
+  since = checkpoint()
+  restart(command_line)
+  output = since.output()
+  [first, second, ..] = output.lines()[..] else panic("the server didn't start")
+  expect first.starts_with("batch list ")
+  second
+}
+
+// Runs a server that has to exit with code 2, and returns its message.
+fn refusal_of(command_line: Str) -> Text {
+  refused = run_command(command_line)
+  expect refused.exit_code == 2 and refused.stdout == ""
+  refused.stderr
+}
+
+test "the server prints the list's totals, and a later start may drop or add the options" {
+  with_list(example, () => {
+    for totals in ["--ballots 876 --boxes 3", "", "--boxes 3", "--ballots 876"] {
+      expect totals_printed_by("{arguments(12)} {totals}") == "boxes 3, batches 4, ballots 876"
+      page = ask("NEXT", "2 start", list: example)
+      expect pick_numbers(
+        page.lines().filter(line => line.starts_with("pull ")).map(line => copy line)
+      ) == [6, 8, 11, 1, 9, 4]
+      expect page.ends_with("next 6-a2c1a9c5")
+    }
+  })
+}
+
+test "a list with a row of totals is refused, and doesn't begin an audit" {
+  with_list("{example}Total,All,876\n", () => {
+    too_many = "--ballots is 876, but the list has 1752"
+    expect refusal_of("{arguments(12)} --ballots 876").contains(too_many)
+    expect refusal_of("{arguments(12)} --ballots 876 --boxes 3")
+      .contains("{too_many}; --boxes is 3, but the list has 4")
+
+    write_file("batches.csv", example)
+    restart("{arguments(12, seed: "1")} --ballots 876")
+    expect ask("INFO", list: example).contains("seed 1\nsample 12\nrounds 1")
+  })
+}
+
+test "a list that's cut short is refused only if its total is given" {
+  with_list(example.replace("West,1,200\n", "West,1,20"), () => {
+    // The total is the better clue, even if the list is now too short for the sample.
+    for size in [12, 876] {
+      expect refusal_of("{arguments(size)} --ballots 876")
+        .contains("--ballots is 876, but the list has 696")
+    }
+
+    expect totals_printed_by(arguments(12)) == "boxes 3, batches 4, ballots 696"
+  })
+}
+
+test "a box that's numbered in two ways is caught by --boxes" {
+  with_list("box,batch,ballots\n1,A,50\n01,B,50\n", () => {
+    message = refusal_of("{arguments(12)} --ballots 100 --boxes 1")
+    expect message.contains("--boxes is 1, but the list has 2")
+      and not message.contains("--ballots")
+    expect totals_printed_by("{arguments(12)} --ballots 100 --boxes 2")
+      == "boxes 2, batches 2, ballots 100"
+  })
+}
+
+test "an empty box counts toward --boxes, as it does in INFO" {
+  list = "{example}East,1,0\n"
+  with_list(list, () => {
+    expect totals_printed_by("{arguments(12)} --boxes 4") == "boxes 4, batches 5, ballots 876"
+    expect ask("INFO", list: list).contains("boxes 4\nbatches 5\nballots 876")
+  })
+}
+
+test "a start with a wrong total doesn't add a round" {
+  with_list(example, () => {
+    restart("{arguments(12)} --ballots 876 --boxes 3")
+    send_sigterm()
+    total = each("--ballots 877", "--ballots 0", "--boxes 4", "--boxes 0")
+    expect refusal_of("{arguments(20)} {total}").contains(total.replace(" ", " is "))
+
+    restart(arguments(12))
+    expect ask("INFO", list: example).contains("sample 12\nrounds 1")
+  })
+}
+
 test "a second server that can't start doesn't add a round" {
   with_server(() => {
     expect run_command(arguments(40).replace("8090", "8091")).exit_code == 3
