@@ -13,6 +13,7 @@ import ./audit { Audit }
 import ./batch_list { BatchList }
 import ./protocol
 import ./replies
+import ./route_hashes
 import ./sample { SampleSize, Seed }
 import ./teams { TeamCount }
 import ./terms { Terms, database }
@@ -36,21 +37,22 @@ data Datagram { sender: net.Peer, bytes: List<u8> }
 claim never uses Udp except [net.listen_udp, Udp.receive, Udp.close, handle_datagram]
 
 // A round can't be taken back, so only a server that's listening saves one.
-claim before terms.save(_, _) { net.listen_udp returned _ }
+claim before terms.save(_, _, _) { net.listen_udp returned _ }
 claim never uses saved_state.Database.change except [terms.save]
 
-// What's served is the audit that has been saved, in the rounds that it was saved in.
+// What's served is the audit that has been saved, in the rounds and routes that it was saved with.
 claim before serve(_, audit) {
-  last terms.save(saved, size) returned round_sizes
+  last terms.save(saved, size, hashes) returned round_sizes
     and audit.sample.picks.size == size
     and audit.round_sizes == round_sizes
     and audit.list.fingerprint == saved.list
     and audit.sample.seed == saved.seed
     and audit.teams.routes.size == saved.team_count
+    and route_hashes.of_each_round(audit) == hashes
 }
 
 // Nothing is saved or served from a list that disagrees with a total on the command line.
-claim before terms.save(_, _) {
+claim before terms.save(_, _, _) {
   last cli.read<Options>(_, _, _, _, _) returned options
     and last load_list(_) returned list
     and has_totals(list, options)
@@ -153,28 +155,36 @@ fn serve(socket: net.Socket, audit: Audit) {
   if not was_told_to_stop { fail config.exit_error(1, "the socket failed") }
 }
 
-// Saves this run's terms before any pick is given out, and then draws every round so far.
+// Draws every round so far, and then saves this run's terms before any pick is given out. The
+// drawing comes first, so that a build with other routes is refused before it adds a round.
 fn resume_audit(take list: BatchList, options: Options) -> Audit {
   // No server could start again after saving a round that can't be drawn.
   proved require options.sample <= list.ballot_count
-  claim before terms.save(saved, size) {
+  claim before terms.save(saved, size, _) {
     saved == Terms { list: old list.fingerprint, seed: options.seed, team_count: options.teams }
       and size == options.sample
   }
 
   wanted = Terms { list: list.fingerprint, seed: options.seed, team_count: options.teams }
-  round_sizes = terms.save(wanted, options.sample) catch terms.Conflict(conflict) {
+  round_sizes = terms.plan_rounds(wanted, options.sample) catch terms.Conflict(conflict) {
     fail config.exit_error(2, "{conflict}. A new audit needs a new --data folder.")
   }
 
   var audit = Audit(list, options.seed, options.teams)
   for size in round_sizes { audit.add_round(size) }
 
+  hashes = route_hashes.of_each_round(audit)
+  saved_sizes = terms.save(wanted, options.sample, hashes) catch terms.OtherRoutes(other) {
+    fail config.exit_error(2, "{other}. To finish this audit, go back to the earlier build.")
+  }
+
+  if saved_sizes != round_sizes { panic("nothing else changes the data while it's open") }
+
   audit
 }
 
-// The exit code is 2 for a bad option or batch list, 3 if the data is in use, 4 if it's damaged,
-// and 1 for any other failure.
+// The exit code is 2 for a bad option or batch list, or a build that would change a route, 3 if the
+// data is in use, 4 if it's damaged, and 1 for any other failure.
 fn main() {
   options = cli.read<Options>("ballots")
   list = load_list(options.batches.path())

@@ -2,8 +2,8 @@
 import sha256
 import tasks
 import server/scenarios {
-  checkpoint, close, power_loss, run_command, send_sigterm, set_disk_fault, start, udp_connect_to,
-  udp_listen_at, write_bytes, write_file,
+  checkpoint, close, power_loss, run_command, send_sigterm, set_disk_fault, start, stored_rows,
+  udp_connect_to, udp_listen_at, write_bytes, write_file,
 }
 
 with scenarios
@@ -318,7 +318,13 @@ const example = "{batches}\n"
 
 // The server hasn't been started yet, so there's no data folder.
 fn with_list(list: Str, scene: fn()) {
-  scenarios.run(main, autostart: false, files: [("batches.csv", list)], scene)
+  scenarios.run(
+    main,
+    autostart: false,
+    files: [("batches.csv", list)],
+    other_programs: other_build,
+    scene,
+  )
 }
 
 // Starts the server, and returns the line that it prints after the list's fingerprint.
@@ -403,6 +409,53 @@ test "a start with a wrong total doesn't add a round" {
 
     restart(arguments(12))
     expect ask("INFO", list: example).contains("sample 12\nrounds 1")
+  })
+}
+
+// Stands in for a build whose routes differ from some round on. That round's number is its name.
+// It saves an audit of the example, with rounds of 4 and 6 picks.
+fn other_build(name: Str) -> u8 {
+  first_changed = name.to_int() else panic("the program's name is a number")
+  var audit = Audit(batch_list.parse(example) catch _ { return 1 }, dice, 2)
+  wanted = Terms { list: audit.list.fingerprint, seed: dice, team_count: 2 }
+  {
+    with saved_state.Store = database.open_in("data") {
+      for size in [4, 6] {
+        audit.add_round(size)
+        var hashes = route_hashes.of_each_round(audit)
+        for at, edit hash in hashes {
+          if at + 1 >= first_changed { hash[0] ^= 1 }
+        }
+
+        _ = terms.save(wanted, size, hashes)
+      }
+    }
+  } catch _ {
+    return 1
+  }
+
+  0
+}
+
+test "a build with other routes is refused, names the first such round, and adds no round" {
+  with_list(example, () => {
+    round = each("1", "2")
+    expect run_command("", program: round).exit_code == 0
+    saved = stored_rows()
+    for size in [6, 12] {
+      message = refusal_of(arguments(size))
+      expect message.contains("routes of round {round}.")
+      expect message.contains("go back to the earlier build")
+      expect stored_rows() == saved
+    }
+  })
+}
+
+test "a build with the same routes starts as usual" {
+  with_list(example, () => {
+    expect run_command("", program: "3").exit_code == 0
+    restart(arguments(12))
+    expect ask("INFO", list: example).contains("sample 12\nrounds 3")
   })
 }
 

@@ -104,7 +104,7 @@ fn add_round_by_hand(edit routes: List<List<Pull>>, pulls: [Pull]) {
   }
 }
 
-// Routes aren't saved, so a build that made them another way would move picks in a running audit.
+// A build that made routes another way couldn't be started on an audit that's under way.
 test "routes are the ones that the published method gives" (rounds: Rounds, count: u8) {
   team_count = Int(count % 4) + 1
   var teams = Teams(team_count), routes = List.filled(team_count, List<Pull>()), picks = 0

@@ -1,16 +1,21 @@
 // What's saved: the terms that an audit was started with, and the size of each round. Every pick
 // and route follows from these, so a restart can't change one that a team has already been given.
+// Another build could, so a hash of each round's routes is saved too.
 import server/rules
 import server/saved_state
 import server/store
 import ./batch_list { Fingerprint }
+import ./route_hashes { RouteHash }
 import ./sample { SampleSize, Seed }
 import ./teams { TeamCount }
 
 pub data Terms { list: Fingerprint, seed: Seed, team_count: TeamCount }
 
-// `round_sizes` is the size of the whole sample after each round.
-pub type State { terms: Terms? = none, round_sizes: List<SampleSize> = [] }
+pub type State {
+  terms: Terms? = none,
+  round_sizes: List<SampleSize> = [],  // the size of the whole sample after each round
+  route_hashes: List<RouteHash> = [],  // one for each round, unless an older build saved it
+}
 
 pub State is store.Tables
 
@@ -29,6 +34,15 @@ pub State is saved_state.Stored {
     grows = every at in max(earlier.size, 1)..sizes.size { sizes[at - 1] < sizes[at] }
     kept_growing = tx.keeps_rule("a new round enlarges the sample", grows)
     proved require kept_growing
+
+    hashes = after.route_hashes
+    same_routes = hashes.first_items(before.route_hashes.size) == before.route_hashes
+    kept_routes = tx.keeps_rule("a round's routes never change", same_routes)
+    proved require kept_routes
+
+    has_routes = sizes == earlier or hashes.size == sizes.size
+    kept_hashing = tx.keeps_rule("a round is saved with its routes", has_routes)
+    proved require kept_hashing
   }
 }
 
@@ -51,6 +65,13 @@ pub Conflict is Shown {
   }
 }
 
+// The first round for which this build's routes aren't the saved ones.
+pub data OtherRoutes { round: Size }
+
+pub OtherRoutes is Shown {
+  fn text(self) -> LogLine { "this build would change the routes of round {@round}" }
+}
+
 // Begins an audit, or goes on with the saved one. A larger sample adds a round.
 fn State.agree_to(edit self, terms: Terms, size: SampleSize) fails Conflict {
   // It's refused exactly when it would change or take away an earlier pick.
@@ -71,16 +92,47 @@ fn State.agree_to(edit self, terms: Terms, size: SampleSize) fails Conflict {
   if @round_sizes.last() != size { @round_sizes.push(size) }
 }
 
-// Returns the size of each round, once they're all on disk.
-pub fn save(terms: Terms, size: SampleSize) -> List<SampleSize> {
+// Records the routes of each round that has none saved, if the others are unchanged.
+fn State.agree_to_routes(edit self, hashes: [RouteHash]) fails OtherRoutes {
+  require @route_hashes.size <= hashes.size == @round_sizes.size
+  claim succeeds == (old @route_hashes).is_prefix_of(hashes)
+  claim if succeeds { @route_hashes == hashes }
+  claim if fails OtherRoutes { round } {
+    1 <= round <= (old @route_hashes).size
+      and (old @route_hashes)[round - 1] != hashes[round - 1]
+      and (old @route_hashes)[..round - 1] == hashes[..round - 1]
+  }
+
+  for at, saved in @route_hashes {
+    if hashes[at] != saved { fail OtherRoutes { round: at + 1 } }
+  }
+
+  @route_hashes = copy hashes
+}
+
+// Returns the size that each round would have after `save`, and saves nothing.
+pub fn plan_rounds(terms: Terms, size: SampleSize) -> List<SampleSize> {
+  claim if succeeds { result.last() == size }
+
+  var draft = copy database.state().value
+  draft.agree_to(terms, size)
+  draft.round_sizes
+}
+
+// Returns the size of each round, once they're all on disk with these hashes of their routes.
+pub fn save(terms: Terms, size: SampleSize, hashes: [RouteHash]) -> List<SampleSize> {
   claim before State.agree_to(_, asked, _) { asked == terms }
   claim if succeeds { State.agree_to returned _ and result.last() == size }
   claim if succeeds {
     any State.agree_to(agreed) returned _ { result == agreed.round_sizes }
   }
 
+  claim before State.agree_to_routes(_, asked) { asked == hashes }
+  claim if succeeds { State.agree_to_routes returned _ }
+
   database.change(rules.no_caller(), (state, _) => {
     state.agree_to(terms, size)
+    state.agree_to_routes(hashes)
     copy state.round_sizes
   })
 }
