@@ -427,7 +427,7 @@ fn other_build(name: Str) -> u8 {
           if at + 1 >= first_changed { hash[0] ^= 1 }
         }
 
-        _ = terms.save(wanted, size, hashes)
+        _ = terms.save(wanted, size, hashes) catch terms.OtherRoutes(_) { return 2 }
       }
     }
   } catch _ {
@@ -456,6 +456,43 @@ test "a build with the same routes starts as usual" {
     expect run_command("", program: "3").exit_code == 0
     restart(arguments(12))
     expect ask("INFO", list: example).contains("sample 12\nrounds 3")
+  })
+}
+
+// The folder that the last build without hashes wrote for the example, with `--sample 4`. The zeros
+// at the end of its log are left off.
+const older_data = embed "../test/older_data/"
+
+fn with_older_data(scene: fn()) {
+  with_list(example, () => {
+    for (name, bytes) in older_data { write_file("data/{name}", bytes) }
+    scene()
+  })
+}
+
+test "a folder from before routes were saved has the same routes, and is then protected" {
+  with_older_data(() => {
+    restart(arguments(4))
+    expect ask("NEXT", "1 2-73aeef52", list: example) == "OK t1\nprogress 2 2\nnext 2-73aeef52"
+    expect ask("NEXT", "1 start", list: example)
+      .contains("pull 2 North 1 200 180 bottom 21 keep\npull 3 North 2 176 64 top 64 close\nnext")
+    expect ask("NEXT", "2 start", list: example)
+      .contains("pull 1 West 1 200 64 top 64 keep\npull 4 West 1 200 113 bottom 88 close\nnext")
+
+    power_loss()
+    expect run_command("", program: "1").exit_code == 2
+  })
+}
+
+test "a folder from before routes were saved keeps its terms, and can be enlarged at once" {
+  with_older_data(() => {
+    expect refusal_of(arguments(4, seed: "1")).contains("seed is {dice}")
+    restart(arguments(6))
+    expect ask("NEXT", "1 2-73aeef52", list: example)
+      == "OK t1\nprogress 2 3\npull 5 North 2 176 38 top 38 close\nnext 3-cb294a52"
+
+    restart(arguments(6))
+    expect ask("INFO", list: example).contains("sample 6\nrounds 2")
   })
 }
 

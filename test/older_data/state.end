@@ -1,0 +1,2 @@
+
+2100128644 1465 5 2 1298
