@@ -40,7 +40,7 @@ proof fn first_line_comes_first(lines: [Line]) {
   if lines.size > 1 { first_line_comes_first(lines[..lines.size - 1]) }
 }
 
-proof fn fields_read_back(line: [[u8]]) {
+pub proof fn fields_read_back(line: [[u8]]) {
   require is_one_line(line)
   claim line.join("\t").parts('\t') == line and not line.join("\t").has('\n')
   claim line.join("\t").size + 1 == line_size(line)

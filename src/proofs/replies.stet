@@ -1,7 +1,7 @@
 // Every answer fits in a datagram, and no field of it holds a tab or a newline.
 part of replies
 
-proof fn name_is_one_field(name: Name) {
+pub proof fn name_is_one_field(name: Name) {
   claim protocol.is_one_field(name)
 
   if name.bytes.find_where(b => b == '\t' or b == '\n') is some(at) {
