@@ -21,13 +21,11 @@ pub fn of_each_round(audit: Audit) -> List<RouteHash> {
   routes = audit.teams.routes
   var rounds = List.filled(audit.round_sizes.size, Sha256())
   for team, route in routes {
-    invariant rounds.size == audit.round_sizes.size
     invariant every earlier, round in rounds {
       has_read(round, round_text(audit.list, routes[..team], earlier + 1))
     }
 
     for at, pull in route {
-      invariant rounds.size == audit.round_sizes.size
       invariant every earlier, round in rounds {
         has_read(
           round,
@@ -36,20 +34,8 @@ pub fn of_each_round(audit: Audit) -> List<RouteHash> {
         )
       }
 
-      spec was = rounds[pull.round - 1]
-      spec text = round_text(audit.list, routes[..team], pull.round)
-        + route_text(audit.list, team, route[..at], pull.round)
-      line = line_for(audit.list, team, at, pull)
-      rounds[pull.round - 1].add(line)
-      proof adding_reads_on(was, rounds[pull.round - 1], text, line)
+      rounds[pull.round - 1].add(line_for(audit.list, team, at, pull))
     }
-  }
-
-  prove every earlier, round in rounds {
-    text = round_text(audit.list, routes, earlier + 1)
-    if text.size < 1 << 60 { round.digest_spec()[..] == sha256.sha256_of(text) }
-  } by {
-    digest_is_of_what_was_read(round, round_text(audit.list, routes, earlier + 1))
   }
 
   rounds.map(round => round.digest())

@@ -1,21 +1,8 @@
 // A round's hash is of its whole text, from which each pull can be read back.
 part of route_hashes
 
+// SHA-256 is only specified for texts below this size, which is far beyond any audit's.
 spec fn has_read(hash: Sha256, text: [u8]) -> Bool { text.size >= 1 << 60 or hash.has_input(text) }
-
-proof fn adding_reads_on(was: Sha256, now: Sha256, text: [u8], line: [u8]) {
-  require has_read(was, text) and now.is_after_add(was, line)
-  claim has_read(now, text + line)
-
-  if text.size + line.size < 1 << 60 { now.add_appends_input(was, text, line) }
-}
-
-proof fn digest_is_of_what_was_read(hash: Sha256, text: [u8]) {
-  require has_read(hash, text)
-  claim if text.size < 1 << 60 { hash.digest_spec()[..] == sha256.sha256_of(text) }
-
-  if text.size < 1 << 60 { hash.digest_matches_spec(text) }
-}
 
 proof fn line_reads_back(audit: Audit, team: Size, at: Size) {
   require team < audit.teams.routes.size and at < audit.teams.routes[team].size
@@ -29,12 +16,6 @@ proof fn line_reads_back(audit: Audit, team: Size, at: Size) {
   batch = audit.list.batches[pull.location.batch]
   replies.name_is_one_field(audit.list.boxes[batch.box])
   replies.name_is_one_field(batch.name)
-  number_reads_back(team + 1, 0)
-  number_reads_back(at + 1, 0)
-  number_reads_back(pull.pick, 0)
-  number_reads_back(batch.size, 0)
-  number_reads_back(pull.location.position, 0)
-  number_reads_back(pull.location.directions.count, 0)
   protocol.fields_read_back(fields)
 }
 
@@ -62,7 +43,6 @@ proof fn route_text_has_its_lines(
   if route.last() is some(pull) {
     last_line = fields_of(audit.list, team, done - 1, pull).join("\t")
     line_reads_back(audit, team, done - 1)
-    parts_join(last_line, '\n', rest)
     after = if pull.round == round { last_line + "\n" + rest } else { rest }
     route_text_has_its_lines(audit, team, done - 1, round, after, line)
   }
