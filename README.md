@@ -47,13 +47,21 @@ sheets as ballots, in this round and in later ones.
 *round*, whose picks go at the end of each team's route, and handhelds go on from where they were.
 The `--data` folder remembers the audit, so the server won't start with another seed, list or number
 of teams, or a smaller sample. Keep that folder until the audit is over. With `DATA_THERE=1` in the
-environment, a mistyped folder is an error and not a new audit. If the folder is lost, start the
-server with each `--sample` that it had, in order, to get the same routes back.
+environment, a mistyped folder is an error and not a new audit. Write each round's size in the
+audit's minutes. If the folder is lost, start the build that last ran with each of those sizes, in
+order, to get the same routes back.
 
-The exit code is 2 for a bad option or list, 3 if the data is in use, 4 if it's damaged, and 1 for
-any other failure. The limits are 1,000,000 picks, 1,000 teams, 1,000,000 ballots in a batch, 100
-digits in the seed, 40 bytes in a name and 16 MiB in the list. The largest audit, a full count of a
-million ballots, takes about 10 seconds to start and 500 MB of memory.
+**A new build can be installed during an audit.** The folder keeps a hash of each round's routes. A
+build that would give any team other pulls, or another order, doesn't start. It names the first round
+that differs, and you go back to the earlier build. A folder from before these hashes gets them at
+its next start, so make that start with a build whose routes haven't been changed. Builds from before
+the hashes then refuse the folder.
+
+The exit code is 2 for a bad option or list, or a build that would change a route, 3 if the data is
+in use, 4 if it's damaged, and 1 for any other failure. The limits are 1,000,000 picks, 1,000 teams,
+1,000,000 ballots in a batch, 100 digits in the seed, 40 bytes in a name and 16 MiB in the list. The
+largest audit, a full count of a million ballots, takes about 10 seconds to start and 500 MB of
+memory.
 
 ## The protocol
 A request is one datagram of words, **padded with spaces to 1,400 bytes**. A reply is one datagram of
@@ -127,12 +135,19 @@ or is too small even for a refusal.
   but those replies, one for each, to the sender. None is larger than its request.
 
 **Starting**
-- The check at startup refuses exactly those terms that change the seed, list or number of teams, or
+- The check of the totals refuses exactly those lists that disagree with `--ballots` or `--boxes`.
+  Nothing is saved or served from such a list.
+- The check of the terms refuses exactly those that change the seed, list or number of teams, or
   shrink the sample.
-- No save changes the terms or an earlier round, or adds a round with no picks. The store also checks
-  this at each save.
+- The check of the routes refuses exactly when a round's hash isn't the saved one, and finds the
+  first such round. An audit is served only once its own hashes have passed and been saved.
+- A round's hash is the SHA-256 of a text that differs if any of the round's pulls has another team,
+  place in the route, pick, box, batch, batch size, position, end or count.
+- No save changes the terms, an earlier round or its hash, or adds a round with no picks or no hash.
+  The store also checks this at each save.
 - No round is saved until the port is open, or if it has more picks than the list has ballots. The
-  audit that's served has the terms and all the rounds that were saved.
+  audit that's served has the terms that were saved. That it has the saved rounds is checked at every
+  start.
 
 **Where the proofs stop**
 - They assume that the store works as its authors say, and they take the command line, the file and
@@ -142,16 +157,21 @@ or is too small even for a refusal.
 - A bookmark's check is 32 bits of a hash of public facts. So a wrong bookmark passes about one time
   in four billion, and anyone can make a right one.
 - The claim about following pages is about one run of the server. A walk that spans a restart also
-  relies on getting the same routes back, which is only tested.
+  relies on the routes' hashes, and on no two texts having the same SHA-256.
+- Each build checks itself, and checks its routes and not its replies. One that left out the check,
+  or whose pages didn't follow its routes, could still start. So install only builds that pass
+  `stet prove`.
 - They don't say that a reply arrives, or that drawing the sample ever finishes.
 
 **Only tested**
 - Which team gets a box (step 4), how evenly that shares the work, and the order of pulls within a
-  box. src/teams.tests compares these with a plain version. Routes aren't saved, so a build that
-  changed them mustn't be started on an audit that's under way.
+  box. src/teams.tests compares these with a plain version.
+- The exit codes and messages of a refused start, that it leaves the saved audit as it was, and that
+  a folder from before the hashes opens. test/other_builds.py tries builds with real edits.
 - Getting the same routes back after a restart, a crash or a power failure, and refusing to start on
   a full disk or damaged data. After a crash, data that's cut short in its last save is taken for a
   save that never finished, so the server logs that and starts without it.
-- `INFO`'s numbers, and the replies to requests that are malformed or not padded.
+- `INFO`'s numbers, the totals that are printed, and the replies to requests that are malformed or
+  not padded.
 
 test/largest.py compares the pages for a million picks with a separate implementation in Python.
