@@ -9,7 +9,8 @@ None.
 3. Each selected ballot is assigned to exactly one team, once.
 4. A request based on a different batch list is refused.
 5. A team's directions lead to the ballot that was drawn, counting from the nearer end of its stack.
-6. Only one team ever opens a box, and it opens it at most once in each round.
+6. Only one team ever opens a box, and it opens it at most once in each round, unless it goes back
+   for a pick that it skipped or reopened.
 7. Nobody can use the server to flood someone else: a reply is never larger than its request.
 8. A handheld that follows its pages is given its team's route exactly once, in order. An observer
    is told the same ballot and team, and the round that added the pick.
@@ -18,6 +19,12 @@ None.
 11. Once a round is saved, every server that starts on that folder gives each team the same pulls
     for it, in the same order.
 12. A start that's refused for its totals or its routes doesn't begin an audit or add a round.
+13. A report that got `OK` stands until that pick's team sends the next one. No late or repeated
+    datagram, and no crash, undoes it or counts it twice. A refused report changes nothing.
+14. No reply shows a report that isn't saved yet.
+15. `TODO` never lists a pick that's pulled or missing, and is empty only when the team has no open
+    pick. `STATUS`, `MISSING` and `PICK` agree with it.
+16. No report changes a pick, its team or its place in the route.
 
 ## Other rules
 - A team leaves a placeholder sheet where it pulls a ballot, so every count is of the stack as the
@@ -28,7 +35,7 @@ None.
 - The number of teams is fixed for an audit. Any crew can take over a team's number.
 - The supervisor writes each round's size in the audit's minutes, and restores a lost folder from
   those. The server can't tell that its folder was lost, replaced by an old copy, or cut short in
-  its last save after a crash, and starts without those rounds.
+  its last save after a crash, and starts without those rounds and reports.
 - `--ballots` and `--boxes` are checked at each start that gives them, and aren't saved. If both
   disagree with the list, the message names both.
 - Totals are counted as `INFO` counts them. A row of totals that names a box and a batch is a batch,
@@ -57,5 +64,10 @@ None.
 - A page ends where a box is closed, unless one box fills the whole page.
 - A bookmark works in any audit that has the same list, seed and number of teams, and the same
   rounds up to the bookmark's own, since those give the same pulls.
-- The server doesn't record what has been pulled. A handheld that loses its bookmark pages forward
-  from `start`, and two handhelds that use one team's number get the same picks.
+- Two handhelds that use one team's number get the same picks. If they send different reports under
+  one number, the first to be saved stands, and the other is `out_of_step`.
+- Only a pick's latest report is kept. A report may give the outcome that the pick already has, and
+  is counted like any other.
+- A report's seed is compared as text, so any other word is `wrong_seed`, even one that isn't digits.
+- A number that's negative, or 2^63 or more, is `bad_request` in every request, even as `after`.
+- A round in which a team has no picks counts toward its `finished`, once its earlier rounds do.
