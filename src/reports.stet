@@ -1,0 +1,3 @@
+// What a team says has become of a pick.
+
+pub type Outcome = open | pulled | missing
