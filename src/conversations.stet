@@ -1,15 +1,17 @@
 // What a client is promised over several requests, in terms of the datagrams that are exchanged.
 part of replies
 
-// A datagram from a client, and what the server sent back.
-spec data Exchange { datagram: [u8], tag: Tag, request: Request, reply: [u8] }
+// A datagram from a client, and what the server sent back. `progress` is the server's at that time,
+// so anything may be reported between one exchange and the next.
+spec data Exchange { datagram: [u8], tag: Tag, request: Request, progress: Progress, reply: [u8] }
 
 // Whether the client sent a padded request about the right list, and the reply is the server's.
 spec fn Exchange.is_with(self, audit: Audit) -> Bool {
   protocol.carries(@datagram, @tag, @request)
     and @datagram.size == protocol.max_datagram_size
     and @request.list == audit.list.fingerprint
-    and reply_to(audit, @datagram) is some(text)
+    and identical(@progress.audit, audit)
+    and reply_to(@progress, @datagram) is some(text)
     and @reply == text
 }
 
@@ -67,7 +69,7 @@ pub proof fn next_and_pick_agree(audit: Audit, team: Int, next: Exchange, at: In
   pull = next.pulls()[at]
   told = protocol.lines_in(pick.reply)
   claim pull.size == 9
-    and told.size == 15
+    and told.size == 16
     and told[1] == ["pick", pull[1]]
     and told[7] == ["box", pull[2]]
     and told[8] == ["batch", pull[3]]

@@ -11,8 +11,11 @@ import server/config
 import server/saved_state
 import ./audit { Audit }
 import ./batch_list { BatchList }
+import ./checklist { Checklist }
+import ./progress { Progress }
 import ./protocol
 import ./replies
+import ./reports
 import ./route_hashes
 import ./sample { SampleSize, Seed }
 import ./teams { TeamCount }
@@ -41,7 +44,8 @@ claim before terms.save(_, _, _) { net.listen_udp returned _ }
 claim never uses saved_state.Database.change except [terms.save]
 
 // What's served is the audit that has been saved, in the rounds and routes that it was saved with.
-claim before serve(_, audit) {
+claim before serve(_, progress) {
+  audit = progress.audit
   last terms.save(saved, size, hashes) returned round_sizes
     and audit.sample.picks.size == size
     and audit.round_sizes == round_sizes
@@ -58,8 +62,9 @@ claim before terms.save(_, _, _) {
     and has_totals(list, options)
 }
 
-claim before serve(_, audit) {
-  last cli.read<Options>(_, _, _, _, _) returned options and has_totals(audit.list, options)
+claim before serve(_, progress) {
+  last cli.read<Options>(_, _, _, _, _) returned options
+    and has_totals(progress.audit.list, options)
 }
 
 spec fn has_totals(list: BatchList, options: Options) -> Bool {
@@ -102,6 +107,10 @@ fn totals_line(list: BatchList) -> LogLine {
   "boxes {list.boxes.size}, batches {list.batches.size}, ballots {list.ballot_count}"
 }
 
+fn outcomes_line(picks: Checklist) -> LogLine {
+  "pulled {picks.count(:pulled)}, missing {picks.count(:missing)}, open {picks.count(:open)}"
+}
+
 fn next_datagram(socket: net.Socket) -> tasks.Next<Datagram> {
   claim if result is :ok(datagram) {
     last Udp.receive(_, received) returned :ok(_, sender)
@@ -117,23 +126,24 @@ fn next_datagram(socket: net.Socket) -> tasks.Next<Datagram> {
   }
 }
 
-fn handle_datagram(socket: net.Socket, audit: Audit, datagram: Datagram) {
+fn handle_datagram(socket: net.Socket, progress: Progress, datagram: Datagram) {
   // A datagram gets the reply that `reply_to` works out, once, and only its sender gets it.
   claim before Udp.reply(_, to, bytes) {
     to == datagram.sender
-      and replies.reply_to(audit, datagram.bytes) is some(text)
+      and replies.reply_to(progress, datagram.bytes) is some(text)
       and bytes == text
   }
 
-  claim Udp.reply.calls.size == if replies.reply_to(audit, datagram.bytes) is none { 0 } else { 1 }
+  claim Udp.reply.calls.size
+    == if replies.reply_to(progress, datagram.bytes) is none { 0 } else { 1 }
   claim never uses Udp except [Udp.reply]
 
-  reply = replies.reply_to(audit, datagram.bytes) else return
+  reply = replies.reply_to(progress, datagram.bytes) else return
   _ = Udp.reply(socket, datagram.sender, reply)  // If it's lost, the client asks again.
 }
 
 // Answers requests until the process is told to stop.
-fn serve(socket: net.Socket, audit: Audit) {
+fn serve(socket: net.Socket, progress: Progress) {
   was_told_to_stop = tasks.cancel_when(
     () => {
       tasks.workers<Datagram>(
@@ -142,10 +152,10 @@ fn serve(socket: net.Socket, audit: Audit) {
         datagram => {
           claim handle_datagram.calls.size == 1
           claim before handle_datagram(_, served, handled) {
-            served == audit and handled == datagram
+            served == progress and handled == datagram
           }
 
-          handle_datagram(socket, audit, datagram)
+          handle_datagram(socket, progress, datagram)
         },
       )
       tasks.is_canceled()
@@ -204,8 +214,10 @@ fn main() {
       Console.line("batch list {system.unquoted_line(codec.hex(audit.list.fingerprint))}")
       Console.line(totals_line(audit.list))
       Console.line("round {audit.round_sizes.size}, with {audit.sample.picks.size} picks in all")
+      progress = Progress(audit, List.filled(options.sample, reports.unreported))
+      Console.line(outcomes_line(progress.by_pick))
       Console.line("listening on {options.listen.line_with_port(port)}")
-      serve(socket, audit)
+      serve(socket, progress)
     })
   }
 }

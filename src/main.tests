@@ -102,6 +102,7 @@ test "PICK shows each step from the seed to the ballot" {
       count top 51
       round 1
       team 1
+      outcome open 0
       """
     expect ask("PICK", "1").contains("box West\nbatch 1\nbefore 676\nsize 200\nposition 64\n")
     expect ask("PICK", "2").contains("position 180\ncount bottom 21")
@@ -155,6 +156,7 @@ test "an observer is told the same team and place as the handheld, and the pick'
         expect derivation.contains("box {box}\nbatch {batch}\n")
         expect derivation.ends_with(
           "size {size}\nposition {position}\ncount {end} {count}\nround {round}\nteam {team}"
+            + "\noutcome open 0"
         )
       }
     }
@@ -179,6 +181,22 @@ test "NEXT refuses an unknown team, and another team's bookmark" {
   with_server(() => {
     for team in [0, 3] { expect ask("NEXT", "{team} start") == "ERR t1 no_such_team" }
     expect ask("NEXT", "2 {walk(1).1}") == "ERR t1 bad_bookmark"
+  })
+}
+
+test "STATUS counts every pick as open at first" {
+  with_server(1, () => {
+    for team in ["", "1"] {
+      expect ask("STATUS", team) == "OK t1\npulled 0\nmissing 0\nopen 1\nfinished 0"
+    }
+
+    expect ask("STATUS", "2") == "OK t1\npulled 0\nmissing 0\nopen 0\nfinished 1"
+    for team in ["0", "3"] { expect ask("STATUS", team) == "ERR t1 no_such_team" }
+    for rest in ["-1", "one", "1 2"] { expect ask("STATUS", rest) == "ERR t1 bad_request" }
+
+    since = checkpoint()
+    restart(arguments(12))
+    expect since.output().contains("\npulled 0, missing 0, open 12\nlistening")
   })
 }
 

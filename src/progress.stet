@@ -64,6 +64,11 @@ fn places_in(audit: Audit) -> List<Place> {
   places
 }
 
+// Clients number picks and teams from 1.
+pub fn Progress.has_pick(self, number: Int) -> Bool { 1 <= number <= @latest.size }
+
+pub fn Progress.has_team(self, number: Int) -> Bool { 1 <= number <= @by_route.size }
+
 // Takes note of a report that has been saved. Two that were saved together may get here in either
 // order, so an older one is ignored.
 pub fn Progress.record(edit self, pick: Int, report: Report) uses nothing {

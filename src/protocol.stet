@@ -11,7 +11,12 @@ pub const max_datagram_size = 1400
 // the answer to a newer request.
 pub type Tag = Text where 1 <= it.size <= 16 and it.bytes.all(b => b.is_letter() or b.is_digit())
 
-pub type Question = info | pick(number: Int) | next(team: Int, bookmark: Text)
+pub type Question =
+  | info
+  | pick(number: Int)
+  | next(team: Int, bookmark: Text)
+  | status
+  | team_status(team: Int)
 
 // `list` is the batch list that the client is working from.
 pub data Request { list: Fingerprint, question: Question }
@@ -32,10 +37,14 @@ pub type Line = List<Text>
 
 pub type Reply = answer(List<Line>) | refusal(Refusal)
 
+spec fn is_verb(word: [u8]) -> Bool {
+  word == "INFO" or word == "PICK" or word == "NEXT" or word == "STATUS"
+}
+
 // Whether these words are a verb and a tag, and then anything.
 pub spec fn has_verb_and_tag(words: [[u8]]) -> Bool {
   words.size >= 2
-    and (words[0] == "INFO" or words[0] == "PICK" or words[0] == "NEXT")
+    and is_verb(words[0])
     and 1 <= words[1].size <= 16
     and every b in words[1] { b is 'a'..='z' | 'A'..='Z' | '0'..='9' }
 }
@@ -55,6 +64,9 @@ pub spec fn spells(words: [[u8]], request: Request) -> Bool {
           and words[3].parse_digits(10) == team
           and words[4] == bookmark
       }
+      :status => words.size == 3 and words[0] == "STATUS"
+      :team_status(team) =>
+        words.size == 4 and words[0] == "STATUS" and words[3].parse_digits(10) == team
     }
 }
 
@@ -75,7 +87,7 @@ pub fn parse(datagram: [u8]) -> Envelope? {
   }
 
   words = (try datagram.utf8()).words().list()
-  ["INFO" | "PICK" | "NEXT", tag, ..] = words[..] else return none
+  ["INFO" | "PICK" | "NEXT" | "STATUS", tag, ..] = words[..] else return none
   Envelope { tag: try Tag.of(tag), request: parse_request(words) }
 }
 
@@ -84,6 +96,8 @@ fn parse_request(words: [Str]) -> Request? {
     ["INFO", _, _] => :info
     ["PICK", _, _, number] => :pick(try number.parse_digits(10))
     ["NEXT", _, _, team, bookmark] => :next(try team.parse_digits(10), bookmark)
+    ["STATUS", _, _] => :status
+    ["STATUS", _, _, team] => :team_status(try team.parse_digits(10))
     else => return none
   }
 

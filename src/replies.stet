@@ -6,13 +6,17 @@ import codec
 import sha256
 import ./audit { Audit }
 import ./batch_list { BatchList, Name }
+import ./checklist { Checklist }
 import ./pages
+import ./progress { Progress }
 import ./protocol { Line, Reply, Request, Tag }
+import ./reports { Report }
 import ./sample
 import ./teams { Pull }
 
 // Returns none if nothing should be sent.
-pub fn reply_to(audit: Audit, datagram: [u8]) -> Text? uses nothing {
+pub fn reply_to(progress: Progress, datagram: [u8]) -> Text? uses nothing {
+  spec audit = progress.audit
   claim never panics
   claim terminates
 
@@ -39,14 +43,14 @@ pub fn reply_to(audit: Audit, datagram: [u8]) -> Text? uses nothing {
   claim every tag: Tag {
     every request: Request {
       if protocol.carries(datagram, tag, request) and datagram.size >= protocol.max_datagram_size {
-        result == protocol.encode(tag, answer(audit, request))
+        result == protocol.encode(tag, answer(progress, request))
       }
     }
   }
 
   envelope = try protocol.parse(datagram)
   reply: Reply = if envelope.request is some(request) {
-    answer(audit, request)
+    answer(progress, request)
   } else {
     :refusal(:bad_request)
   }
@@ -57,7 +61,9 @@ pub fn reply_to(audit: Audit, datagram: [u8]) -> Text? uses nothing {
   if hint.size <= datagram.size { hint } else { none }
 }
 
-fn answer(audit: Audit, request: Request) -> Reply {
+fn answer(progress: Progress, request: Request) -> Reply {
+  spec audit = progress.audit
+
   // A request is refused as the wrong list's exactly when it's based on a different one.
   claim (result is :refusal(:wrong_list)) == (request.list != audit.list.fingerprint)
 
@@ -66,7 +72,7 @@ fn answer(audit: Audit, request: Request) -> Reply {
   // An observer can ask about every pick in the sample, and no other.
   claim if request.list == audit.list.fingerprint and request.question is :pick(number) {
     if 1 <= number <= audit.sample.picks.size {
-      result is :answer(lines) and shows_derivation(lines, audit, number)
+      result is :answer(lines) and shows_derivation(lines, progress, number)
     } else {
       result is :refusal(:no_such_pick)
     }
@@ -84,16 +90,20 @@ fn answer(audit: Audit, request: Request) -> Reply {
     }
   }
 
-  if request.list != audit.list.fingerprint { return :refusal(:wrong_list) }
+  if request.list != progress.audit.list.fingerprint { return :refusal(:wrong_list) }
   match request.question {
-    :info => :answer(summary(audit))
-    :pick(number) if 1 <= number <= audit.sample.picks.size => :answer(derivation(audit, number))
+    :info => :answer(summary(progress.audit))
+    :pick(number) if progress.has_pick(number) => :answer(derivation(progress, number))
     :pick(_) => :refusal(:no_such_pick)
-    :next(team, bookmark) if 1 <= team <= audit.teams.routes.size => {
-      done = pages.pulls_done(audit, team - 1, bookmark) else return :refusal(:bad_bookmark)
-      :answer(page(audit, team - 1, done))
+    :next(team, bookmark) if progress.has_team(team) => {
+      done =
+        pages.pulls_done(progress.audit, team - 1, bookmark) else return :refusal(:bad_bookmark)
+      :answer(page(progress.audit, team - 1, done))
     }
-    :next(_, _) => :refusal(:no_such_team)
+    :status => :answer(status(progress.by_pick, progress.rounds_finished()))
+    :team_status(team) if progress.has_team(team) =>
+      :answer(status(progress.by_route[team - 1], progress.rounds_finished_by(team - 1)))
+    :next(_, _) | :team_status(_) => :refusal(:no_such_team)
   }
 }
 
@@ -111,20 +121,33 @@ fn summary(audit: Audit) -> List<Line> {
   ]
 }
 
-// Whether these lines say how a pick was drawn, and place it as the route that has it does.
-spec fn shows_derivation(lines: [Line], audit: Audit, number: Int) -> Bool {
+fn status(checklist: Checklist, rounds_finished: Int) -> List<Line> {
+  [
+    ["pulled", "{checklist.count(:pulled)}"],
+    ["missing", "{checklist.count(:missing)}"],
+    ["open", "{checklist.count(:open)}"],
+    ["finished", "{rounds_finished}"],
+  ]
+}
+
+// Whether these lines say how a pick was drawn, place it as the route that has it does, and give
+// its latest report.
+spec fn shows_derivation(lines: [Line], progress: Progress, number: Int) -> Bool {
+  audit = progress.audit
   pick = audit.sample.picks.get(number - 1) else return false
+  report = progress.latest.get(number - 1) else return false
   input = audit.sample.seed + "," + signed_decimal(pick.draw)
-  lines.size == 14
+  lines.size == 15
     and lines[0] == ["pick", signed_decimal(number)]
     and lines[1] == ["draw", signed_decimal(pick.draw)]
     and lines[2] == ["input", input]
     and lines[3] == ["sha256", codec.hex_of(sha256.sha256_of(input))]
     and lines[4] == ["ballots", signed_decimal(audit.list.ballot_count)]
     and lines[5] == ["ballot", signed_decimal(pick.ballot)]
+    and lines[14] == ["outcome", report.outcome.name, signed_decimal(report.number)]
     and every team, route in audit.teams.routes {
       every pull in route {
-        if pull.pick == number { shows_place(lines[6..], audit.list, team, pull) }
+        if pull.pick == number { shows_place(lines[6..14], audit.list, team, pull) }
       }
     }
 }
@@ -147,11 +170,12 @@ spec fn shows_place(lines: [[[u8]]], list: BatchList, team: Int, pull: Pull) -> 
 }
 
 // Each step from the seed to a ballot's place, so that an observer can repeat them.
-fn derivation(audit: Audit, number: Int) -> List<Line> {
-  require 1 <= number <= audit.sample.picks.size
-  claim shows_derivation(result, audit, number)
+fn derivation(progress: Progress, number: Int) -> List<Line> {
+  require 1 <= number <= progress.audit.sample.picks.size
+  claim shows_derivation(result, progress, number)
   claim protocol.is_sendable(result)
 
+  audit = progress.audit
   pick = audit.sample.picks[number - 1]
   location = audit.list.locate(pick.ballot)
   batch = audit.list.batches[location.batch]
@@ -175,8 +199,11 @@ fn derivation(audit: Audit, number: Int) -> List<Line> {
     ["count", location.directions.end.name, "{location.directions.count}"],
     ["round", "{audit.round_of(number)}"],
     ["team", "{team + 1}"],
+    outcome_line(progress.latest[number - 1]),
   ]
 }
+
+fn outcome_line(report: Report) -> Line { ["outcome", report.outcome.name, "{report.number}"] }
 
 // Whether these lines go on from a team's first `done` pulls, and end with a bookmark for the rest.
 spec fn shows_page(lines: [Line], audit: Audit, team: Int, done: Int) -> Bool {

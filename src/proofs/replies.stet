@@ -67,13 +67,14 @@ proof fn page_follows_its_bookmark(audit: Audit, team: Int, done: Int, step: Exc
   claim protocol.lines_in(step.reply).last() is some(line)
     and line == ["next", pages.bookmark_for(audit, team - 1, end)]
 
-  prove answer(audit, step.request) is :answer(lines) and shows_page(lines, audit, team - 1, done)
+  prove answer(step.progress, step.request) is :answer(lines)
+    and shows_page(lines, audit, team - 1, done)
   reply_is_the_answer(audit, step)
 }
 
 proof fn reply_is_the_answer(audit: Audit, step: Exchange) {
   require step.is_with(audit)
-  claim if answer(audit, step.request) is :answer(lines) {
+  claim if answer(step.progress, step.request) is :answer(lines) {
     protocol.lines_in(step.reply) == [["OK", step.tag]] + lines
   } else {
     protocol.lines_in(step.reply).size == 1
@@ -87,9 +88,9 @@ proof fn pick_places_its_pull(audit: Audit, team: Size, at: Size, step: Exchange
 
   pull = audit.teams.routes[team][at]
   told = protocol.lines_in(step.reply)
-  claim told.size == 15
+  claim told.size == 16
     and told[1] == ["pick", signed_decimal(pull.pick)]
-    and shows_place(told[7..], audit.list, team, pull)
+    and shows_place(told[7..15], audit.list, team, pull)
 
   reply_is_the_answer(audit, step)
 }
