@@ -15,7 +15,6 @@ import ./checklist { Checklist }
 import ./progress { Progress }
 import ./protocol
 import ./replies
-import ./reports
 import ./route_hashes
 import ./sample { SampleSize, Seed }
 import ./teams { TeamCount }
@@ -214,7 +213,7 @@ fn main() {
       Console.line("batch list {system.unquoted_line(codec.hex(audit.list.fingerprint))}")
       Console.line(totals_line(audit.list))
       Console.line("round {audit.round_sizes.size}, with {audit.sample.picks.size} picks in all")
-      progress = Progress(audit, List.filled(options.sample, reports.unreported))
+      progress = Progress(audit, terms.saved_reports(options.sample))
       Console.line(outcomes_line(progress.by_pick))
       Console.line("listening on {options.listen.line_with_port(port)}")
       serve(socket, progress)

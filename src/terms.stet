@@ -1,10 +1,12 @@
 // What's saved: the terms that an audit was started with, and the size of each round. Every pick
 // and route follows from these, so a restart can't change one that a team has already been given.
-// Another build could, so a hash of each round's routes is saved too.
+// Another build could, so a hash of each round's routes is saved too. So is each pick's latest
+// report.
 import server/rules
 import server/saved_state
 import server/store
 import ./batch_list { Fingerprint }
+import ./reports { Report, unreported }
 import ./route_hashes { RouteHash }
 import ./sample { SampleSize, Seed }
 import ./teams { TeamCount }
@@ -15,6 +17,7 @@ pub type State {
   terms: Terms? = none,
   round_sizes: List<SampleSize> = [],  // the size of the whole sample after each round
   route_hashes: List<RouteHash> = [],  // one for each round, unless an older build saved it
+  reports: store.Table<Int, Report> = store.Table(),  // the latest for each pick that has any
 }
 
 pub State is store.Tables
@@ -43,6 +46,13 @@ pub State is saved_state.Stored {
     has_routes = sizes == earlier or hashes.size == sizes.size
     kept_hashing = tx.keeps_rule("a round is saved with its routes", has_routes)
     proved require kept_hashing
+
+    in_step = after.reports.all_changes(before.reports, (_, earlier_report, report) => {
+      report is some(next) and next.number - 1 == (earlier_report?.number else 0)
+    })
+
+    kept_step = tx.keeps_rule("a report is replaced only by its pick's next one", in_step)
+    proved require kept_step
   }
 }
 
@@ -115,6 +125,8 @@ pub fn plan_rounds(terms: Terms, size: SampleSize) -> List<SampleSize> {
   claim if succeeds { result.last() == size }
 
   var draft = copy database.state().value
+
+  // allow(lost-edit): this is a dry run, and `save` makes the change.
   draft.agree_to(terms, size)
   draft.round_sizes
 }
@@ -135,4 +147,24 @@ pub fn save(terms: Terms, size: SampleSize, hashes: [RouteHash]) -> List<SampleS
     state.agree_to_routes(hashes)
     copy state.round_sizes
   })
+}
+
+fn State.latest_report(self, pick: Int) -> Report { @reports.get(pick) else unreported }
+
+// Keeps a report if it's the pick's next one, and returns the pick's latest.
+fn State.offer_report(edit self, pick: Int, report: Report) -> Report {
+  if report.number - 1 == @latest_report(pick).number { @reports.put(pick, report) }
+
+  @latest_report(pick)
+}
+
+// Saves a report if it's the pick's next one. Returns the pick's latest, once that's on disk.
+pub fn save_report(pick: Int, report: Report) -> Report {
+  database.change(rules.no_caller(), (state, _) => state.offer_report(pick, report))
+}
+
+// Returns the latest report that's on disk for each pick in a sample of this size.
+pub fn saved_reports(size: SampleSize) -> List<Report> {
+  state = database.state()
+  List.filled_by(size, index => state.latest_report(index + 1))
 }

@@ -26,11 +26,11 @@ test "the store accepts a new round, and no other change" {
 
 test "the store refuses to change or drop a round's routes, or to add a round without them" {
   saved = state_of(terms_with("1"), [5, 9])
-  expect breaks_a_rule(State { ..saved, route_hashes: [hash(1), hash(7)] })
-  expect breaks_a_rule(State { ..saved, route_hashes: [hash(1)] })
-  expect breaks_a_rule(State { ..saved, round_sizes: [5, 9, 20] })
+  expect breaks_a_rule(State { ..copy saved, route_hashes: [hash(1), hash(7)] })
+  expect breaks_a_rule(State { ..copy saved, route_hashes: [hash(1)] })
+  expect breaks_a_rule(State { ..copy saved, round_sizes: [5, 9, 20] })
 
-  older = State { ..saved, route_hashes: [] }
+  older = State { ..copy saved, route_hashes: [] }
   expect not breaks_a_rule(older, before: older) and not breaks_a_rule(saved, before: older)
 }
 
@@ -47,4 +47,41 @@ test "only a larger sample adds a round" {
   for size in [5, 5, 6, 6] { state.agree_to(terms_with("1"), size) }
   expect state.round_sizes == [5, 6]
   expect state.agree_to(terms_with("1"), 5) fails :smaller_sample(6)
+}
+
+fn with_report(outcome: reports.Outcome, number: Size) -> State {
+  var state = state_of(terms_with("1"), [5, 9])
+  state.reports.put(3, Report { outcome, number })
+  state
+}
+
+test "the store lets only a pick's next report replace its latest" {
+  before = with_report(:pulled, 2)
+  for (pick, number, is_next) in [
+    (3, 3, true),
+    (3, 1, false),
+    (3, 2, false),
+    (3, 4, false),
+    (4, 1, true),
+    (4, 2, false),
+  ] {
+    var after = copy before
+    after.reports.put(pick, Report { outcome: :missing, number })
+    expect breaks_a_rule(after, before) == not is_next
+  }
+
+  var emptied = copy before
+  emptied.reports.remove(3)
+  expect breaks_a_rule(emptied, before)
+}
+
+test "a report is kept only if it's the pick's next one" {
+  var state = with_report(:pulled, 2)
+  for number in [0, 1, 2, 4, Int.max_value()] {
+    expect state.offer_report(3, Report { outcome: :open, number })
+      == Report { outcome: :pulled, number: 2 }
+  }
+
+  next = Report { outcome: :open, number: 3 }
+  expect state.offer_report(4, next) == unreported and state.offer_report(3, next) == next
 }
