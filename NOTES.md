@@ -68,6 +68,7 @@ None.
   one number, the first to be saved stands, and the other is `out_of_step`.
 - Only a pick's latest report is kept. A report may give the outcome that the pick already has, and
   is counted like any other.
+- A report that can't be saved, as on a full disk, gets no reply, so the handheld sends it again.
 - A report's seed is compared as text, so any other word is `wrong_seed`, even one that isn't digits.
 - A number that's negative, or 2^63 or more, is `bad_request` in every request, even as `after`.
 - A round in which a team has no picks counts toward its `finished`, once its earlier rounds do.

@@ -3,7 +3,14 @@ part of replies
 
 // A datagram from a client, and what the server sent back. `progress` is the server's at that time,
 // so anything may be reported between one exchange and the next.
-spec data Exchange { datagram: [u8], tag: Tag, request: Request, progress: Progress, reply: [u8] }
+spec data Exchange {
+  datagram: [u8],
+  tag: Tag,
+  request: Request,
+  progress: Progress,
+  saved: Report?,
+  reply: [u8],
+}
 
 // Whether the client sent a padded request about the right list, and the reply is the server's.
 spec fn Exchange.is_with(self, audit: Audit) -> Bool {
@@ -11,7 +18,7 @@ spec fn Exchange.is_with(self, audit: Audit) -> Bool {
     and @datagram.size == protocol.max_datagram_size
     and @request.list == audit.list.fingerprint
     and identical(@progress.audit, audit)
-    and reply_to(@progress, @datagram) is some(text)
+    and reply_to(@progress, @datagram, @saved) is some(text)
     and @reply == text
 }
 

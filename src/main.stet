@@ -12,9 +12,9 @@ import server/saved_state
 import ./audit { Audit }
 import ./batch_list { BatchList }
 import ./checklist { Checklist }
+import ./live { Live, Served }
 import ./progress { Progress }
 import ./protocol
-import ./replies
 import ./route_hashes
 import ./sample { SampleSize, Seed }
 import ./teams { TeamCount }
@@ -40,7 +40,7 @@ claim never uses Udp except [net.listen_udp, Udp.receive, Udp.close, handle_data
 
 // A round can't be taken back, so only a server that's listening saves one.
 claim before terms.save(_, _, _) { net.listen_udp returned _ }
-claim never uses saved_state.Database.change except [terms.save]
+claim never uses saved_state.Database.change except [terms.save, terms.save_report]
 
 // What's served is the audit that has been saved, in the rounds and routes that it was saved with.
 claim before serve(_, progress) {
@@ -125,43 +125,42 @@ fn next_datagram(socket: net.Socket) -> tasks.Next<Datagram> {
   }
 }
 
-fn handle_datagram(socket: net.Socket, progress: Progress, datagram: Datagram) {
-  // A datagram gets the reply that `reply_to` works out, once, and only its sender gets it.
+fn handle_datagram(socket: net.Socket, datagram: Datagram) {
+  // A datagram gets the reply that `respond_to` works out, once, and only its sender gets it.
+  claim before live.respond_to(bytes) { bytes == datagram.bytes }
   claim before Udp.reply(_, to, bytes) {
-    to == datagram.sender
-      and replies.reply_to(progress, datagram.bytes) is some(text)
-      and bytes == text
+    to == datagram.sender and last live.respond_to(_) returned some(text) and bytes == text
   }
 
-  claim Udp.reply.calls.size
-    == if replies.reply_to(progress, datagram.bytes) is none { 0 } else { 1 }
+  claim live.respond_to.calls.size == 1
+  claim Udp.reply.calls.size == if live.respond_to returned none { 0 } else { 1 }
   claim never uses Udp except [Udp.reply]
 
-  reply = replies.reply_to(progress, datagram.bytes) else return
+  reply = live.respond_to(datagram.bytes) else return
   _ = Udp.reply(socket, datagram.sender, reply)  // If it's lost, the client asks again.
 }
 
 // Answers requests until the process is told to stop.
-fn serve(socket: net.Socket, progress: Progress) {
-  was_told_to_stop = tasks.cancel_when(
-    () => {
-      tasks.workers<Datagram>(
-        limits: tasks.request_limits,
-        () => next_datagram(socket),
-        datagram => {
-          claim handle_datagram.calls.size == 1
-          claim before handle_datagram(_, served, handled) {
-            served == progress and handled == datagram
-          }
+fn serve(socket: net.Socket, take progress: Progress) {
+  with Live = Served { progress } {
+    was_told_to_stop = tasks.cancel_when(
+      () => {
+        tasks.workers<Datagram>(
+          limits: tasks.request_limits,
+          () => next_datagram(socket),
+          datagram => {
+            claim handle_datagram.calls.size == 1
+            claim before handle_datagram(_, handled) { handled == datagram }
 
-          handle_datagram(socket, progress, datagram)
-        },
-      )
-      tasks.is_canceled()
-    },
-    () => { _ = Signal.wait_for_term() },
-  )
-  if not was_told_to_stop { fail config.exit_error(1, "the socket failed") }
+            handle_datagram(socket, datagram)
+          },
+        )
+        tasks.is_canceled()
+      },
+      () => { _ = Signal.wait_for_term() },
+    )
+    if not was_told_to_stop { fail config.exit_error(1, "the socket failed") }
+  }
 }
 
 // Draws every round so far, and then saves this run's terms before any pick is given out. The

@@ -600,3 +600,77 @@ test "SIGTERM stops the server at once" {
     expect since.exit_codes() == [0] and checkpoint().at - since.at < 1000
   })
 }
+
+// Sends a report given as its team, pick, outcome and number.
+fn report(words: Str, client: Str = "client") -> Text { ask("REPORT", "{dice} {words}", client) }
+
+test "a report is counted once, however often it's sent, and can be taken back" {
+  with_server(() => {
+    for (number, outcome) in [(1, "missing"), (2, "open"), (3, "pulled"), (4, "pulled")] {
+      for _ in 0..2 {
+        expect report("2 6 {outcome} {number}") == "OK t1\noutcome {outcome} {number}"
+      }
+
+      for late in 0..number {
+        expect report("2 6 {outcome} {late}") == "ERR t1 out_of_step"
+      }
+
+      expect report("2 6 {outcome} {number + 2}") == "ERR t1 out_of_step"
+      expect ask("PICK", "6").ends_with("team 2\noutcome {outcome} {number}")
+    }
+
+    expect ask("STATUS") == "OK t1\npulled 1\nmissing 0\nopen 11\nfinished 0"
+  })
+}
+
+test "a report is given the first refusal that applies, and saves nothing" {
+  with_server(() => {
+    saved = stored_rows()
+    expect ask("REPORT", "1 3 13 lost 5", list: "other") == "ERR t1 bad_request"
+    expect ask("REPORT", "1 3 13 pulled 5", list: "other") == "ERR t1 wrong_list"
+    expect ask("REPORT", "{dice} 2 6 pulled 1", list: "other") == "ERR t1 wrong_list"
+    for rest in ["1 3 13 pulled 5", "{dice}0 2 6 pulled 1", "dice 2 6 pulled 1"] {
+      expect ask("REPORT", rest) == "ERR t1 wrong_seed"
+    }
+
+    for (words, reason) in [
+      ("2 6 pulled", "bad_request"),
+      ("2 6 pulled 1 1", "bad_request"),
+      ("2 6 Pulled 1", "bad_request"),
+      ("2 6 pulled -1", "bad_request"),
+      ("0 0 pulled 5", "no_such_team"),
+      ("3 6 pulled 1", "no_such_team"),
+      ("2 0 pulled 1", "no_such_pick"),
+      ("2 13 pulled 1", "no_such_pick"),
+      ("1 6 pulled 5", "not_your_pick"),
+      ("1 6 pulled 1", "not_your_pick"),
+      ("2 6 open 0", "out_of_step"),
+      ("2 6 pulled {Int.max_value()}", "out_of_step"),
+    ] {
+      expect report(words) == "ERR t1 {reason}"
+    }
+
+    expect stored_rows() == saved
+  })
+}
+
+test "a report that isn't padded is still longer than its answer" {
+  with_server(() => {
+    expect send("client", "REPORT t {fingerprint(batches)} {dice} 2 6 missing 1")
+      == "OK\tt\noutcome\tmissing\t1\n"
+  })
+}
+
+test "reports outlast a power failure and a new round, whose picks begin open" {
+  with_server(() => {
+    for words in ["2 6 pulled 1", "2 11 pulled 1", "2 11 missing 2"] { _ = report(words) }
+    power_loss()
+    since = checkpoint()
+    restart(arguments(20))
+    expect since.output().contains("\npulled 1, missing 1, open 18\nlistening")
+    expect ask("STATUS", "2") == "OK t1\npulled 1\nmissing 1\nopen 9\nfinished 0"
+    expect report("2 11 pulled 1") == "ERR t1 out_of_step"
+    expect report("2 11 missing 2") == "OK t1\noutcome missing 2"
+    expect report("2 20 pulled 1") == "OK t1\noutcome pulled 1"
+  })
+}

@@ -3,6 +3,7 @@ part proofs/protocol
 
 import codec
 import ./batch_list { Fingerprint }
+import ./reports { Outcome, Report }
 
 // This fits in one Ethernet or Wi-Fi frame.
 pub const max_datagram_size = 1400
@@ -17,6 +18,10 @@ pub type Question =
   | next(team: Int, bookmark: Text)
   | status
   | team_status(team: Int)
+  | report(Submission)
+
+// A report, with the audit, team and pick that it claims to be for.
+pub data Submission { seed: Text, team: Int, pick: Int, report: Report }
 
 // `list` is the batch list that the client is working from.
 pub data Request { list: Fingerprint, question: Question }
@@ -27,8 +32,11 @@ pub data Envelope { tag: Tag, request: Request? }
 pub type Refusal =
   | bad_request
   | wrong_list
+  | wrong_seed
   | no_such_pick
   | no_such_team
+  | not_your_pick
+  | out_of_step
   | bad_bookmark
   | needs_padding
 
@@ -38,7 +46,7 @@ pub type Line = List<Text>
 pub type Reply = answer(List<Line>) | refusal(Refusal)
 
 spec fn is_verb(word: [u8]) -> Bool {
-  word == "INFO" or word == "PICK" or word == "NEXT" or word == "STATUS"
+  word == "INFO" or word == "PICK" or word == "NEXT" or word == "STATUS" or word == "REPORT"
 }
 
 // Whether these words are a verb and a tag, and then anything.
@@ -67,6 +75,15 @@ pub spec fn spells(words: [[u8]], request: Request) -> Bool {
       :status => words.size == 3 and words[0] == "STATUS"
       :team_status(team) =>
         words.size == 4 and words[0] == "STATUS" and words[3].parse_digits(10) == team
+      :report(Submission { seed, team, pick, report }) => {
+        words.size == 8
+          and words[0] == "REPORT"
+          and words[3] == seed
+          and words[4].parse_digits(10) == team
+          and words[5].parse_digits(10) == pick
+          and words[6] == report.outcome.name
+          and words[7].parse_digits(10) == report.number
+      }
     }
 }
 
@@ -87,7 +104,7 @@ pub fn parse(datagram: [u8]) -> Envelope? {
   }
 
   words = (try datagram.utf8()).words().list()
-  ["INFO" | "PICK" | "NEXT" | "STATUS", tag, ..] = words[..] else return none
+  ["INFO" | "PICK" | "NEXT" | "STATUS" | "REPORT", tag, ..] = words[..] else return none
   Envelope { tag: try Tag.of(tag), request: parse_request(words) }
 }
 
@@ -98,6 +115,15 @@ fn parse_request(words: [Str]) -> Request? {
     ["NEXT", _, _, team, bookmark] => :next(try team.parse_digits(10), bookmark)
     ["STATUS", _, _] => :status
     ["STATUS", _, _, team] => :team_status(try team.parse_digits(10))
+    ["REPORT", _, _, seed, team, pick, outcome, number] => :report(Submission {
+      seed,
+      team: try team.parse_digits(10),
+      pick: try pick.parse_digits(10),
+      report: Report {
+        outcome: try Outcome.from_name(outcome),
+        number: try number.parse_digits(10),
+      },
+    })
     else => return none
   }
 

@@ -1,5 +1,5 @@
-// Works out the reply to a datagram. Nothing here changes any state, so a request that's lost,
-// repeated or late does no harm.
+// Works out the reply to a datagram. Nothing here changes any state. A report is saved first, by
+// live.stet.
 part conversations, proofs/replies
 
 import codec
@@ -9,13 +9,30 @@ import ./batch_list { BatchList, Name }
 import ./checklist { Checklist }
 import ./pages
 import ./progress { Progress }
-import ./protocol { Line, Reply, Request, Tag }
+import ./protocol { Line, Refusal, Reply, Request, Submission, Tag }
 import ./reports { Report }
 import ./sample
 import ./teams { Pull }
 
-// Returns none if nothing should be sent.
-pub fn reply_to(progress: Progress, datagram: [u8]) -> Text? uses nothing {
+// Returns the report in a datagram, unless it's to be refused whatever its number is.
+pub fn submission_in(progress: Progress, datagram: [u8]) -> Submission? uses nothing {
+  request = try (try protocol.parse(datagram)).request
+  :report(submission) = request.question else return none
+  if request.list != progress.audit.list.fingerprint { return none }
+  if refusal_of(progress, submission) is none { submission } else { none }
+}
+
+fn refusal_of(progress: Progress, submission: Submission) -> Refusal? {
+  if submission.seed != progress.audit.sample.seed { return :wrong_seed }
+  if not progress.has_team(submission.team) { return :no_such_team }
+  if not progress.has_pick(submission.pick) { return :no_such_pick }
+  if progress.places[submission.pick - 1].team != submission.team - 1 { return :not_your_pick }
+  none
+}
+
+// Returns none if nothing should be sent. If the datagram has a submission, `saved` is its pick's
+// latest report as that save left it, since `progress` may have a newer one by now.
+pub fn reply_to(progress: Progress, datagram: [u8], saved: Report? = none) -> Text? uses nothing {
   spec audit = progress.audit
   claim never panics
   claim terminates
@@ -43,14 +60,14 @@ pub fn reply_to(progress: Progress, datagram: [u8]) -> Text? uses nothing {
   claim every tag: Tag {
     every request: Request {
       if protocol.carries(datagram, tag, request) and datagram.size >= protocol.max_datagram_size {
-        result == protocol.encode(tag, answer(progress, request))
+        result == protocol.encode(tag, answer(progress, request, saved))
       }
     }
   }
 
   envelope = try protocol.parse(datagram)
   reply: Reply = if envelope.request is some(request) {
-    answer(progress, request)
+    answer(progress, request, saved)
   } else {
     :refusal(:bad_request)
   }
@@ -61,7 +78,7 @@ pub fn reply_to(progress: Progress, datagram: [u8]) -> Text? uses nothing {
   if hint.size <= datagram.size { hint } else { none }
 }
 
-fn answer(progress: Progress, request: Request) -> Reply {
+fn answer(progress: Progress, request: Request, saved: Report?) -> Reply {
   spec audit = progress.audit
 
   // A request is refused as the wrong list's exactly when it's based on a different one.
@@ -104,6 +121,15 @@ fn answer(progress: Progress, request: Request) -> Reply {
     :team_status(team) if progress.has_team(team) =>
       :answer(status(progress.by_route[team - 1], progress.rounds_finished_by(team - 1)))
     :next(_, _) | :team_status(_) => :refusal(:no_such_team)
+    :report(submission) => {
+      if refusal_of(progress, submission) is some(reason) { return :refusal(reason) }
+      report = submission.report
+      if saved == report and report.number >= 1 {
+        :answer([outcome_line(report)])
+      } else {
+        :refusal(:out_of_step)
+      }
+    }
   }
 }
 

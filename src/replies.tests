@@ -15,13 +15,15 @@ const requests: List<(Text, Text)> = [
   ("NEXT", "1 start"),
   ("STATUS", ""),
   ("STATUS", "1"),
+  ("REPORT", "{"9".repeat(100)} 1 30 missing {Int.max_value()}"),
 ]
 
 test "the longest tag, seed and names leave room for an answer" {
   progress = audit_with_long_names()
   (verb, rest) = each(requests)
   request = "{verb} {"t".repeat(16)} {codec.hex(progress.audit.list.fingerprint)} {rest}"
-  reply = reply_to(progress, request.pad_end(protocol.max_datagram_size))
+  saved = Report { outcome: :missing, number: Int.max_value() }
+  reply = reply_to(progress, request.pad_end(protocol.max_datagram_size), saved)
   expect reply is some(text) and text.starts_with("OK")
 }
 
@@ -40,5 +42,6 @@ test "a fingerprint that's wrong in just one byte is refused" {
     other[at] ^= 1
     request = "{verb} t1 {codec.hex(other)} {rest}".pad_end(protocol.max_datagram_size)
     expect reply_to(progress, request) == "ERR\tt1\twrong_list\n"
+    expect submission_in(progress, request) is none
   }
 }

@@ -67,14 +67,14 @@ proof fn page_follows_its_bookmark(audit: Audit, team: Int, done: Int, step: Exc
   claim protocol.lines_in(step.reply).last() is some(line)
     and line == ["next", pages.bookmark_for(audit, team - 1, end)]
 
-  prove answer(step.progress, step.request) is :answer(lines)
+  prove answer(step.progress, step.request, step.saved) is :answer(lines)
     and shows_page(lines, audit, team - 1, done)
   reply_is_the_answer(audit, step)
 }
 
 proof fn reply_is_the_answer(audit: Audit, step: Exchange) {
   require step.is_with(audit)
-  claim if answer(step.progress, step.request) is :answer(lines) {
+  claim if answer(step.progress, step.request, step.saved) is :answer(lines) {
     protocol.lines_in(step.reply) == [["OK", step.tag]] + lines
   } else {
     protocol.lines_in(step.reply).size == 1
