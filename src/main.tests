@@ -674,3 +674,41 @@ test "reports outlast a power failure and a new round, whose picks begin open" {
     expect report("2 20 pulled 1") == "OK t1\noutcome pulled 1"
   })
 }
+
+test "TODO leaves out what's been reported, and a reopened pick has its old place" {
+  with_server(() => {
+    for words in ["2 6 pulled 1", "2 11 missing 1", "2 9 pulled 1"] { _ = report(words) }
+    expect ask("TODO", "2") == """
+      OK t1
+      progress 3 6
+      pull 8 South 1 300 235 bottom 66 close 0
+      pull 1 West 1 200 64 top 64 keep 0
+      pull 4 West 1 200 113 bottom 88 close 0
+      """
+
+    for words in ["2 8 pulled 1", "2 1 pulled 1", "2 6 open 2"] { _ = report(words) }
+    expect ask("TODO", "2") == """
+      OK t1
+      progress 4 6
+      pull 6 South 1 300 72 top 72 close 2
+      pull 4 West 1 200 113 bottom 88 close 0
+      """
+
+    for team in ["0", "3"] { expect ask("TODO", team) == "ERR t1 no_such_team" }
+    for rest in ["", "one", "1 start"] { expect ask("TODO", rest) == "ERR t1 bad_request" }
+  })
+}
+
+test "TODO keeps a box open after a full page only if it has another open pick" {
+  with_server(40, () => {
+    route = walk(1).0
+    in_first_box =
+      (route.find_where(line => line.ends_with("close")) else panic("no box closes")) + 1
+    expect in_first_box > 9
+    page = "{route[..8].map(line => "{line} 0").join("\n")}"
+    expect ask("TODO", "1") == "OK t1\nprogress 0 {route.size}\n{page}"
+
+    for pick in pick_numbers(route[8..in_first_box]) { _ = report("1 {pick} pulled 1") }
+    expect ask("TODO", "1").ends_with("\n{page.trim_suffix("keep 0")}close 0")
+  })
+}

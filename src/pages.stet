@@ -32,19 +32,19 @@ pub fn closes_box(route: [Pull], at: Size) -> Bool {
 }
 
 // Returns where the page ends that follows the first `done` pulls.
-pub fn page_end(route: [Pull], done: Size) -> Size {
-  require done <= route.size
-  claim done <= result <= min(done + page_size, route.size)
+pub fn page_end(route: [Pull], done: Size, max_pulls: Size = page_size) -> Size {
+  require done <= route.size and max_pulls >= 1
+  claim done <= result <= min(done + max_pulls, route.size)
 
   // A page is empty only when there's nothing left to pull.
   claim (result == done) == (done == route.size)
 
   // A box is left open between pages only if it fills a whole page by itself.
   claim if result > done and not closes_box(route, result - 1) {
-    result == done + page_size and every at in done..result { not closes_box(route, at) }
+    result == done + max_pulls and every at in done..result { not closes_box(route, at) }
   }
 
-  limit = min(done + page_size, route.size)
+  limit = min(done + max_pulls, route.size)
   for at in reverse done..limit {
     if closes_box(route, at) { return at + 1 }
   }

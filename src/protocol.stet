@@ -16,6 +16,7 @@ pub type Question =
   | info
   | pick(number: Int)
   | next(team: Int, bookmark: Text)
+  | todo(team: Int)
   | status
   | team_status(team: Int)
   | report(Submission)
@@ -46,7 +47,12 @@ pub type Line = List<Text>
 pub type Reply = answer(List<Line>) | refusal(Refusal)
 
 spec fn is_verb(word: [u8]) -> Bool {
-  word == "INFO" or word == "PICK" or word == "NEXT" or word == "STATUS" or word == "REPORT"
+  word == "INFO"
+    or word == "PICK"
+    or word == "NEXT"
+    or word == "STATUS"
+    or word == "REPORT"
+    or word == "TODO"
 }
 
 // Whether these words are a verb and a tag, and then anything.
@@ -72,6 +78,7 @@ pub spec fn spells(words: [[u8]], request: Request) -> Bool {
           and words[3].parse_digits(10) == team
           and words[4] == bookmark
       }
+      :todo(team) => words.size == 4 and words[0] == "TODO" and words[3].parse_digits(10) == team
       :status => words.size == 3 and words[0] == "STATUS"
       :team_status(team) =>
         words.size == 4 and words[0] == "STATUS" and words[3].parse_digits(10) == team
@@ -104,7 +111,7 @@ pub fn parse(datagram: [u8]) -> Envelope? {
   }
 
   words = (try datagram.utf8()).words().list()
-  ["INFO" | "PICK" | "NEXT" | "STATUS" | "REPORT", tag, ..] = words[..] else return none
+  ["INFO" | "PICK" | "NEXT" | "STATUS" | "REPORT" | "TODO", tag, ..] = words[..] else return none
   Envelope { tag: try Tag.of(tag), request: parse_request(words) }
 }
 
@@ -113,6 +120,7 @@ fn parse_request(words: [Str]) -> Request? {
     ["INFO", _, _] => :info
     ["PICK", _, _, number] => :pick(try number.parse_digits(10))
     ["NEXT", _, _, team, bookmark] => :next(try team.parse_digits(10), bookmark)
+    ["TODO", _, _, team] => :todo(try team.parse_digits(10))
     ["STATUS", _, _] => :status
     ["STATUS", _, _, team] => :team_status(try team.parse_digits(10))
     ["REPORT", _, _, seed, team, pick, outcome, number] => :report(Submission {

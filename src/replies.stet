@@ -14,6 +14,8 @@ import ./reports { Report }
 import ./sample
 import ./teams { Pull }
 
+const todo_page_size = 8
+
 // Returns the report in a datagram, unless it's to be refused whatever its number is.
 pub fn submission_in(progress: Progress, datagram: [u8]) -> Submission? uses nothing {
   request = try (try protocol.parse(datagram)).request
@@ -117,10 +119,11 @@ fn answer(progress: Progress, request: Request, saved: Report?) -> Reply {
         pages.pulls_done(progress.audit, team - 1, bookmark) else return :refusal(:bad_bookmark)
       :answer(page(progress.audit, team - 1, done))
     }
+    :todo(team) if progress.has_team(team) => :answer(todo_page(progress, team - 1))
     :status => :answer(status(progress.by_pick, progress.rounds_finished()))
     :team_status(team) if progress.has_team(team) =>
       :answer(status(progress.by_route[team - 1], progress.rounds_finished_by(team - 1)))
-    :next(_, _) | :team_status(_) => :refusal(:no_such_team)
+    :next(_, _) | :todo(_) | :team_status(_) => :refusal(:no_such_team)
     :report(submission) => {
       if refusal_of(progress, submission) is some(reason) { return :refusal(reason) }
       report = submission.report
@@ -275,21 +278,43 @@ fn page(audit: Audit, team: Size, done: Size) -> List<Line> {
       shows_pull(lines[1 + shown - done], audit.list, route, shown)
     }
 
-    location = route[at].location
-    batch = audit.list.batches[location.batch]
-    lines.push([
-      "pull",
-      "{route[at].pick}",
-      audit.list.boxes[location.box],
-      batch.name,
-      "{batch.size}",
-      "{location.position}",
-      location.directions.end.name,
-      "{location.directions.count}",
-      if pages.closes_box(route, at) { "close" } else { "keep" },
-    ])
+    lines.push(pull_line(audit.list, route, at))
   }
 
   lines.push(["next", pages.bookmark(audit, team, end)])
+  lines
+}
+
+fn pull_line(list: BatchList, route: [Pull], at: Size) -> Line {
+  location = route[at].location
+  batch = list.batches[location.batch]
+  [
+    "pull",
+    "{route[at].pick}",
+    list.boxes[location.box],
+    batch.name,
+    "{batch.size}",
+    "{location.position}",
+    location.directions.end.name,
+    "{location.directions.count}",
+    if pages.closes_box(route, at) { "close" } else { "keep" },
+  ]
+}
+
+// The first page of what's left of a team's route, once only its open picks are kept.
+fn todo_page(progress: Progress, team: Size) -> List<Line> {
+  route = progress.audit.teams.routes[team]
+  checklist = progress.by_route[team]
+
+  // The pull after a full page says whether that page's last one closes its box.
+  ahead = checklist.find(:open, todo_page_size + 1).map(at => route[at])
+  done = route.size - checklist.count(:open)
+  var lines: List<Line> = [["progress", "{done}", "{route.size}"]]
+  for at in 0..pages.page_end(ahead, 0, todo_page_size) {
+    var line = pull_line(progress.audit.list, ahead, at)
+    line.push("{progress.latest[ahead[at].pick - 1].number}")
+    lines.push(line)
+  }
+
   lines
 }

@@ -5,7 +5,7 @@ fn audit_with_long_names() -> Progress {
   var audit =
     Audit(batch_list.parse("box,batch,ballots\n{name},{name},1000000"), "9".repeat(100), 1)
   audit.add_round(30)
-  Progress(audit, List.filled(30, reports.unreported))
+  Progress(audit, List.filled(30, Report { outcome: :open, number: Int.max_value() }))
 }
 
 // One of each kind, as its verb and the words after its list.
@@ -13,12 +13,13 @@ const requests: List<(Text, Text)> = [
   ("INFO", ""),
   ("PICK", "30"),
   ("NEXT", "1 start"),
+  ("TODO", "1"),
   ("STATUS", ""),
   ("STATUS", "1"),
   ("REPORT", "{"9".repeat(100)} 1 30 missing {Int.max_value()}"),
 ]
 
-test "the longest tag, seed and names leave room for an answer" {
+test "the longest tag, seed, names and numbers leave room for an answer" {
   progress = audit_with_long_names()
   (verb, rest) = each(requests)
   request = "{verb} {"t".repeat(16)} {codec.hex(progress.audit.list.fingerprint)} {rest}"
