@@ -712,3 +712,20 @@ test "TODO keeps a box open after a full page only if it has another open pick" 
     expect ask("TODO", "1").ends_with("\n{page.trim_suffix("keep 0")}close 0")
   })
 }
+
+test "MISSING lists ten missing picks at a time, in the order of their numbers" {
+  with_server(() => {
+    for team in 1..=2 {
+      for pick in pick_numbers(walk(team).0) { _ = report("{team} {pick} missing 1") }
+    }
+
+    _ = report("2 4 pulled 2")
+    first_page = ask("MISSING", "0")
+    expect first_page.starts_with("OK t1\nmissing 1 West 1 64 2\nmissing 2 North 1 180 1\n")
+    expect pick_numbers(first_page.lines()[1..].map(line => copy line))
+      == [1, 2, 3, 5, 6, 7, 8, 9, 10, 11]
+    expect ask("MISSING", "11").starts_with("OK t1\nmissing 12 North ")
+    for after in [12, 13, Int.max_value()] { expect ask("MISSING", "{after}") == "OK t1" }
+    for rest in ["", "-1", "0 1"] { expect ask("MISSING", rest) == "ERR t1 bad_request" }
+  })
+}

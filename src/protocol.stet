@@ -19,6 +19,7 @@ pub type Question =
   | todo(team: Int)
   | status
   | team_status(team: Int)
+  | missing(after: Int)
   | report(Submission)
 
 // A report, with the audit, team and pick that it claims to be for.
@@ -53,6 +54,7 @@ spec fn is_verb(word: [u8]) -> Bool {
     or word == "STATUS"
     or word == "REPORT"
     or word == "TODO"
+    or word == "MISSING"
 }
 
 // Whether these words are a verb and a tag, and then anything.
@@ -82,6 +84,8 @@ pub spec fn spells(words: [[u8]], request: Request) -> Bool {
       :status => words.size == 3 and words[0] == "STATUS"
       :team_status(team) =>
         words.size == 4 and words[0] == "STATUS" and words[3].parse_digits(10) == team
+      :missing(after) =>
+        words.size == 4 and words[0] == "MISSING" and words[3].parse_digits(10) == after
       :report(Submission { seed, team, pick, report }) => {
         words.size == 8
           and words[0] == "REPORT"
@@ -111,7 +115,8 @@ pub fn parse(datagram: [u8]) -> Envelope? {
   }
 
   words = (try datagram.utf8()).words().list()
-  ["INFO" | "PICK" | "NEXT" | "STATUS" | "REPORT" | "TODO", tag, ..] = words[..] else return none
+  ["INFO" | "PICK" | "NEXT" | "STATUS" | "REPORT" | "TODO" | "MISSING", tag, ..] =
+    words[..] else return none
   Envelope { tag: try Tag.of(tag), request: parse_request(words) }
 }
 
@@ -123,6 +128,7 @@ fn parse_request(words: [Str]) -> Request? {
     ["TODO", _, _, team] => :todo(try team.parse_digits(10))
     ["STATUS", _, _] => :status
     ["STATUS", _, _, team] => :team_status(try team.parse_digits(10))
+    ["MISSING", _, _, after] => :missing(try after.parse_digits(10))
     ["REPORT", _, _, seed, team, pick, outcome, number] => :report(Submission {
       seed,
       team: try team.parse_digits(10),

@@ -8,13 +8,14 @@ import ./audit { Audit }
 import ./batch_list { BatchList, Name }
 import ./checklist { Checklist }
 import ./pages
-import ./progress { Progress }
+import ./progress { Place, Progress }
 import ./protocol { Line, Refusal, Reply, Request, Submission, Tag }
 import ./reports { Report }
 import ./sample
 import ./teams { Pull }
 
 const todo_page_size = 8
+const missing_page_size = 10
 
 // Returns the report in a datagram, unless it's to be refused whatever its number is.
 pub fn submission_in(progress: Progress, datagram: [u8]) -> Submission? uses nothing {
@@ -124,6 +125,7 @@ fn answer(progress: Progress, request: Request, saved: Report?) -> Reply {
     :team_status(team) if progress.has_team(team) =>
       :answer(status(progress.by_route[team - 1], progress.rounds_finished_by(team - 1)))
     :next(_, _) | :todo(_) | :team_status(_) => :refusal(:no_such_team)
+    :missing(after) => :answer(missing_page(progress, after))
     :report(submission) => {
       if refusal_of(progress, submission) is some(reason) { return :refusal(reason) }
       report = submission.report
@@ -317,4 +319,24 @@ fn todo_page(progress: Progress, team: Size) -> List<Line> {
   }
 
   lines
+}
+
+fn missing_page(progress: Progress, after: Int) -> List<Line> {
+  // Picks are numbered from 1, so the one after `after` has that index.
+  progress.by_pick.find(:missing, missing_page_size, from: after)
+    .map(index => missing_line(progress, index))
+}
+
+fn missing_line(progress: Progress, index: Size) -> Line {
+  Place { team, at } = progress.places[index]
+  location = progress.audit.teams.routes[team][at].location
+  list = progress.audit.list
+  [
+    "missing",
+    "{index + 1}",
+    list.boxes[location.box],
+    list.batches[location.batch].name,
+    "{location.position}",
+    "{team + 1}",
+  ]
 }

@@ -1,11 +1,15 @@
 import ./batch_list
+import ./reports { Outcome }
 
 fn audit_with_long_names() -> Progress {
   name = "n".repeat(40)
   var audit =
     Audit(batch_list.parse("box,batch,ballots\n{name},{name},1000000"), "9".repeat(100), 1)
   audit.add_round(30)
-  Progress(audit, List.filled(30, Report { outcome: :open, number: Int.max_value() }))
+  Progress(audit, List.filled_by(30, at => Report {
+    outcome: Outcome.all[at % 3],
+    number: Int.max_value(),
+  }))
 }
 
 // One of each kind, as its verb and the words after its list.
@@ -16,6 +20,7 @@ const requests: List<(Text, Text)> = [
   ("TODO", "1"),
   ("STATUS", ""),
   ("STATUS", "1"),
+  ("MISSING", "0"),
   ("REPORT", "{"9".repeat(100)} 1 30 missing {Int.max_value()}"),
 ]
 
