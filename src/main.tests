@@ -2,8 +2,8 @@
 import sha256
 import tasks
 import server/scenarios {
-  checkpoint, close, power_loss, run_command, send_sigterm, set_disk_fault, start, stored_rows,
-  udp_connect_to, udp_listen_at, write_bytes, write_file,
+  checkpoint, close, kill, power_loss, run_command, send_sigterm, set_disk_fault, start,
+  stored_rows, udp_connect_to, udp_listen_at, write_bytes, write_file,
 }
 
 with scenarios
@@ -727,5 +727,126 @@ test "MISSING lists ten missing picks at a time, in the order of their numbers" 
     expect ask("MISSING", "11").starts_with("OK t1\nmissing 12 North ")
     for after in [12, 13, Int.max_value()] { expect ask("MISSING", "{after}") == "OK t1" }
     for rest in ["", "-1", "0 1"] { expect ask("MISSING", rest) == "ERR t1 bad_request" }
+  })
+}
+
+// Asks about the example, with S for its seed. Returns a refusal's reason, or an answer's lines
+// with slashes between them.
+fn told(request: Str) -> Text {
+  (verb, rest) = request.cut(' ')
+  reply = ask(verb, (rest else "").replace("S", dice), list: example)
+  if reply == "OK t1" { return "OK" }
+  reply.trim_prefix("OK t1\n").trim_prefix("ERR t1 ").replace("\n", " / ")
+}
+
+// The picks on a team's TODO page. Each that closes its box is followed by a full stop.
+fn todo_picks(team: Int) -> Text {
+  page = ask("TODO", "{team}", list: example)
+  page.lines()[2..]
+    .map(line => {
+      [_, pick, _, _, _, _, _, _, then, _] = line.words().list()[..] else panic("it has ten fields")
+      if then == "close" { "{pick}." } else { "{pick}" }
+    })
+    .join(" ")
+}
+
+fn report_each(team: Int, picks: [Int], outcome: Str) {
+  for pick in picks {
+    expect told("REPORT S {team} {pick} {outcome} 1") == "outcome {outcome} 1"
+  }
+}
+
+// Starts the server, and returns the line that it prints before `listening`.
+fn outcomes_printed_by(command_line: Str) -> Text {
+  since = checkpoint()
+  restart(command_line)
+  output = since.output()
+  [.., line, last] = output.lines()[..] else panic("the server didn't start")
+  expect last.starts_with("listening")
+  line
+}
+
+test "two teams work through the example, with mistakes, a crash and a second round" {
+  with_list(example, () => {
+    expect outcomes_printed_by(arguments(12)) == "pulled 0, missing 0, open 12"
+    expect told("STATUS") == "pulled 0 / missing 0 / open 12 / finished 0"
+    expect told("MISSING 0") == "OK"
+    expect told("PICK 6").ends_with("team 2 / outcome open 0")
+    expect told("TODO 2").starts_with("progress 0 6 / pull 6 South 1 300 72 top 72 keep 0 /")
+    expect todo_picks(2) == "6 8 11. 1 9 4."
+
+    // Reports change TODO, and not NEXT.
+    page = told("NEXT 2 start")
+    for _ in 0..2 { report_each(2, [6], "pulled") }
+    report_each(2, [11], "missing")
+    expect told("TODO 2").starts_with("progress 2 6 / pull 8 South 1 300 235 bottom 66 close 0 /")
+    expect todo_picks(2) == "8. 1 9 4."
+    expect told("MISSING 0") == "missing 11 South 1 220 2" and told("MISSING 11") == "OK"
+    expect told("NEXT 2 start") == page and page.count("pull ") == 6
+    expect page.contains("pull 8 South 1 300 235 bottom 66 keep /")
+    expect page.ends_with("next 6-a2c1a9c5")
+
+    // Refusals change nothing.
+    for (request, reason) in [
+      ("REPORT S 1 8 pulled 1", "not_your_pick"),
+      ("REPORT S 2 13 pulled 1", "no_such_pick"),
+      ("REPORT S 3 13 pulled 1", "no_such_team"),
+      ("REPORT 0S 2 8 pulled 1", "wrong_seed"),
+      ("REPORT S 2 8 lost 1", "bad_request"),
+      ("REPORT S 2 8 pulled 2", "out_of_step"),
+      ("REPORT S 2 8 open 0", "out_of_step"),
+      ("REPORT S 2 6 missing 1", "out_of_step"),
+    ] {
+      expect told(request) == reason
+    }
+
+    expect ask("REPORT", "0{dice} 2 8 pulled 1", list: "other") == "ERR t1 wrong_list"
+    expect told("STATUS") == "pulled 1 / missing 1 / open 10 / finished 0"
+
+    // A mistake is taken back.
+    expect told("REPORT S 2 6 open 2") == "outcome open 2"
+    expect told("REPORT S 2 6 pulled 1") == "out_of_step"
+    expect told("TODO 2").starts_with("progress 1 6 / pull 6 South 1 300 72 top 72 keep 2 /")
+    expect told("REPORT S 2 6 pulled 3") == "outcome pulled 3"
+
+    // The server is killed, and started with a larger sample.
+    kill()
+    expect outcomes_printed_by(arguments(20)) == "pulled 1, missing 1, open 18"
+    expect told("PICK 6").ends_with("outcome pulled 3")
+    expect told("REPORT S 2 6 pulled 3") == "outcome pulled 3"
+    expect told("TODO 2").starts_with("progress 2 11 /") and todo_picks(2) == "8. 1 9 4. 20 16 19."
+
+    // Team 2 finishes the first round, and team 1 skips to the second.
+    report_each(2, [8, 1, 9, 4], "pulled")
+    expect told("STATUS 2") == "pulled 5 / missing 1 / open 5 / finished 1"
+    expect told("STATUS").ends_with("finished 0")
+    report_each(1, [17, 13, 14], "pulled")
+    expect told("STATUS 1") == "pulled 3 / missing 0 / open 6 / finished 0"
+
+    // Team 1 finishes, and a missing ballot turns up.
+    report_each(1, [12, 2, 10, 5, 7], "pulled")
+    report_each(1, [3], "missing")
+    expect told("TODO 1") == "progress 9 9"
+    expect told("STATUS") == "pulled 13 / missing 2 / open 5 / finished 1"
+    expect told("MISSING 0") == "missing 3 North 2 64 1 / missing 11 South 1 220 2"
+    expect told("REPORT S 2 11 pulled 2") == "outcome pulled 2"
+    expect told("MISSING 0") == "missing 3 North 2 64 1"
+  })
+}
+
+// The same as `older_data`, from the last build without reports.
+const data_before_reports = embed "../test/data_before_reports/"
+
+test "a folder from before reports opens with every pick open" {
+  with_list(example, () => {
+    for (name, bytes) in data_before_reports { write_file("data/{name}", bytes) }
+    expect refusal_of(arguments(4, seed: "1")).contains("seed is {dice}")
+    expect outcomes_printed_by(arguments(4)) == "pulled 0, missing 0, open 4"
+    expect told("NEXT 1 2-73aeef52") == "progress 2 2 / next 2-73aeef52"
+    expect todo_picks(1) == "2 3."
+    report_each(1, [2], "pulled")
+
+    power_loss()
+    expect outcomes_printed_by(arguments(4)) == "pulled 1, missing 0, open 3"
   })
 }

@@ -1,0 +1,2 @@
+
+345324991 1646 5 2 1428
