@@ -3,7 +3,7 @@ import sha256
 import tasks
 import server/scenarios {
   checkpoint, close, kill, power_loss, run_command, send_sigterm, set_disk_fault, start,
-  stored_rows, udp_connect_to, udp_listen_at, write_bytes, write_file,
+  stored_rows, udp_connect_to, udp_listen_at, wait, write_bytes, write_file,
 }
 
 with scenarios
@@ -848,5 +848,92 @@ test "a folder from before reports opens with every pick open" {
 
     power_loss()
     expect outcomes_printed_by(arguments(4)) == "pulled 1, missing 0, open 3"
+  })
+}
+
+test "of handhelds that send one report number at the same time, only one outcome is accepted" {
+  with_server(() => {
+    outcomes = ["pulled", "missing", "pulled"]
+    replies = simulate(
+      only: [],
+      () => tasks.map_index(3, at => report("2 6 {outcomes[at]} 1", "handheld-{at}")),
+    )
+    kept = if replies[0].starts_with("OK") { "pulled" } else { "missing" }
+    for at, reply in replies {
+      expect reply
+        == if outcomes[at] == kept { "OK t1\noutcome {kept} 1" } else { "ERR t1 out_of_step" }
+    }
+
+    expect ask("PICK", "6").ends_with("outcome {kept} 1") and ask("STATUS").contains("open 11")
+  })
+}
+
+test "of a pick's reports that overlap, each that's saved gets OK, and the last of those stands" {
+  with_server(() => {
+    outcomes = ["pulled", "open", "missing"]
+    replies = simulate(
+      only: [],
+      () => tasks.map_index(3, at => report("2 6 {outcomes[at]} {at + 1}", "handheld-{at}")),
+    )
+    saved = replies.count(reply => reply.starts_with("OK"))
+    expect saved >= 1 and replies[saved..].all(reply => reply == "ERR t1 out_of_step")
+    expect ask("PICK", "6").ends_with("outcome {outcomes[saved - 1]} {saved}")
+  })
+}
+
+// All that the server says about the outcomes of team 2's first round.
+fn outcomes_shown() -> List<Text> {
+  [ask("TODO", "2"), ask("STATUS"), ask("STATUS", "2"), ask("MISSING", "0"), ask("PICK", "6")]
+}
+
+test "while a report is being saved, other requests are answered and don't show it" {
+  with_server(() => {
+    before = outcomes_shown()
+    set_disk_fault(:slow(20s))
+    for _ in 0..2 { expect report("2 6 missing 1", "handheld") == "" }
+    expect outcomes_shown() == before
+
+    set_disk_fault(:ok)
+    wait(1m)
+    expect report("2 6 missing 1", "handheld") == "OK t1\noutcome missing 1"
+    expect ask("MISSING", "0") == "OK t1\nmissing 6 South 1 72 2"
+  })
+}
+
+test "a report that can't be saved gets no reply and isn't shown, until it's sent again" {
+  with_server(() => {
+    _ = report("2 8 pulled 1")
+    before = outcomes_shown()
+    since = checkpoint()
+    set_disk_fault(each(:full, :error))
+    expect report("2 6 missing 1") == ""
+    expect since.was_logged("store: ")
+    expect outcomes_shown() == before
+    expect report("2 8 pulled 1") == "OK t1\noutcome pulled 1"
+
+    set_disk_fault(:ok)
+    wait(1m)
+    expect report("2 6 missing 1") == "OK t1\noutcome missing 1"
+    expect ask("STATUS") == "OK t1\npulled 1\nmissing 1\nopen 10\nfinished 0"
+  })
+}
+
+test "whatever fails, a report that got OK or was shown stands, and is counted once" {
+  with_server(() => {
+    _ = report("2 6 pulled 1")
+    (reply, shown) = simulate(() => (report("2 6 missing 2"), ask("PICK", "6")))
+    shown_after = ask("PICK", "6")
+
+    power_loss()
+    start([])
+    if [reply, shown, shown_after].any(text => text.ends_with("outcome missing 2")) {
+      expect ask("PICK", "6").ends_with("outcome missing 2")
+    } else {
+      expect reply == ""
+    }
+
+    expect report("2 6 missing 2") == "OK t1\noutcome missing 2"
+    expect report("2 6 pulled 1") == "ERR t1 out_of_step"
+    expect ask("STATUS") == "OK t1\npulled 0\nmissing 1\nopen 11\nfinished 0"
   })
 }

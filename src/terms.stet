@@ -160,6 +160,10 @@ fn State.offer_report(edit self, pick: Int, report: Report) -> Report {
 
 // Saves a report if it's the pick's next one. Returns the pick's latest, once that's on disk.
 pub fn save_report(pick: Int, report: Report) -> Report {
+  // A repeat or a late copy needs no change, so it's answered even while the disk is failing.
+  on_disk = database.state().latest_report(pick)
+  if report.number <= on_disk.number { return on_disk }
+
   database.change(rules.no_caller(), (state, _) => state.offer_report(pick, report))
 }
 
