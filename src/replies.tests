@@ -1,4 +1,4 @@
-import ./batch_list
+import ./batch_list { Location }
 import ./reports { Outcome }
 
 fn audit_with_long_names() -> Progress {
@@ -49,5 +49,89 @@ test "a fingerprint that's wrong in just one byte is refused" {
     request = "{verb} t1 {codec.hex(other)} {rest}".pad_end(protocol.max_datagram_size)
     expect reply_to(progress, request) == "ERR\tt1\twrong_list\n"
     expect submission_in(progress, request) is none
+  }
+}
+
+// The rest is a plain version of TODO, STATUS and MISSING, which reads every pull each time.
+fn outcome_of(pull: Pull, latest: [Report]) -> Outcome { latest[pull.pick - 1].outcome }
+
+fn plain_todo(list: BatchList, route: [Pull], latest: [Report]) -> List<Text> {
+  open = route.filter(pull => outcome_of(pull, latest) is :open)
+  var lines = List<Text>(), last_close: Int? = none
+  for at, pull in open.first_items(8) {
+    Location { box, batch, position, directions } = pull.location
+    is_needed_again =
+      open[at + 1..].any(later => later.round == pull.round and later.location.box == box)
+    if not is_needed_again { last_close = at }
+    stack = "{list.boxes[box]} {list.batches[batch].name} {list.batches[batch].size}"
+    ballot = "{position} {directions.end.name} {directions.count}"
+    then = if is_needed_again { "keep" } else { "close" }
+    lines.push("pull {pull.pick} {stack} {ballot} {then} {latest[pull.pick - 1].number}")
+  }
+
+  if last_close is some(at) { lines.truncate(at + 1) }
+  lines.insert(0, "progress {route.size - open.size} {route.size}")
+  lines
+}
+
+fn plain_status(pulls: [Pull], rounds: Int, latest: [Report]) -> List<Text> {
+  var lines = [Outcome.pulled, :missing, :open].map(
+    kind => "{kind.name} {pulls.count(pull => outcome_of(pull, latest) == kind)}"
+  )
+  unfinished = pulls.filter(pull => outcome_of(pull, latest) is :open).map(pull => pull.round)
+  var finished = 0
+  while finished < rounds and not unfinished.has(finished + 1) { finished += 1 }
+  lines.push("finished {finished}")
+  lines
+}
+
+fn plain_missing(audit: Audit, after: Int, latest: [Report]) -> List<Text> {
+  var found = List<(Int, Text)>()
+  for team, route in audit.teams.routes {
+    for pull in route.filter(pull => pull.pick > after and outcome_of(pull, latest) is :missing) {
+      Location { box, batch, position, .. } = pull.location
+      place = "{audit.list.boxes[box]} {audit.list.batches[batch].name} {position}"
+      found.push((pull.pick, "missing {pull.pick} {place} {team + 1}"))
+    }
+  }
+
+  found.sorted().first_items(10).map(entry => entry.1)
+}
+
+fn lines_told(progress: Progress, verb: Str, rest: Str = "") -> List<Text> {
+  request = "{verb} t1 {codec.hex(progress.audit.list.fingerprint)} {rest}"
+  reply = reply_to(progress, request.pad_end(protocol.max_datagram_size)) else panic("no reply")
+  expect reply.starts_with("OK\tt1\n")
+  reply.lines()[1..].map(line => line.replace("\t", " "))
+}
+
+// Each change gives one outcome to a run of picks, so that whole rounds and routes get finished.
+test "TODO, STATUS and MISSING match a plain version, before and after a restart" (
+  seed: u32,
+  team_count: u8,
+  changes: List<(u8, u8, Outcome)>,
+  after: u8,
+) {
+  list = batch_list.parse("box,batch,ballots\nA,1,40\nB,1,9\nA,2,30\nC,1,20\nD,1,5\nE,1,12")
+  var audit = Audit(list, "{seed}", Int(team_count % 4) + 1)
+  for size in [3, 40, 60] { audit.add_round(size) }
+  var latest = List.filled(60, reports.unreported)
+  var running = Progress(audit, latest)
+  for (first, count, outcome) in changes {
+    for index in Int(first % 60)..min(Int(first % 60) + count, 60) {
+      latest[index] = Report { outcome, number: latest[index].number + 1 }
+      running.record(index + 1, latest[index])
+    }
+  }
+
+  for progress in [running, Progress(audit, latest)] {
+    for team, route in audit.teams.routes {
+      expect lines_told(progress, "TODO", "{team + 1}") == plain_todo(audit.list, route, latest)
+      expect lines_told(progress, "STATUS", "{team + 1}") == plain_status(route, 3, latest)
+    }
+
+    expect lines_told(progress, "STATUS") == plain_status(audit.teams.routes.join([]), 3, latest)
+    expect lines_told(progress, "MISSING", "{after % 64}")
+      == plain_missing(audit, after % 64, latest)
   }
 }
