@@ -75,6 +75,32 @@ class Audit:
         with ThreadPoolExecutor(4) as pool:
             return zip(*pool.map(self.walk, range(1, self.teams + 1), bookmarks))
 
+    def report_all(self, reports):
+        """Sends each (team, pick, outcome, number) until it gets OK, with many under way at once."""
+        unsent, waiting = enumerate(reports), {}
+        with socket.socket(type=socket.SOCK_DGRAM) as client:
+            client.connect(ADDRESS)
+            client.settimeout(1)
+            silences = 0
+            while True:
+                for tag, report in itertools.islice(unsent, 200 - len(waiting)):
+                    request = "REPORT %d %s %s %s %s %s %s" % (tag, self.fingerprint, SEED, *report)
+                    waiting[tag] = (request.encode(), "OK\t%d\noutcome\t%s\t%s\n" % (tag, *report[2:]))
+                    client.send(waiting[tag][0])
+                if not waiting:
+                    return
+                try:
+                    reply = client.recv(2000).decode()
+                except TimeoutError:
+                    silences += 1
+                    assert silences < 30, "the server didn't answer"
+                    for request, _ in waiting.values():
+                        client.send(request)
+                    continue
+                silences = 0
+                if answered := waiting.pop(int(reply.split()[1]), None):
+                    assert reply == answered[1], reply
+
     def check_round(self, routes, picks, earlier):
         numbers = sorted(int(pull[1]) for route in routes for pull in route)
         assert numbers == list(range(earlier + 1, len(picks) + 1))
@@ -110,6 +136,14 @@ def longest_pages():
         assert audit.walk(1)[0] == first[0] + second[0]
         assert ["ballot", str(picks[-1])] in audit.ask("PICK", 1_000_000)
 
+        route = first[-1] + second[-1]
+        _, *page = audit.ask("TODO", 1000)
+        assert page and page == [pull + ["0"] for pull in route[: len(page)]]
+        audit.report_all((1000, pull[1], "missing", 1) for pull in route)
+        assert audit.ask("TODO", 1000) == [["progress", str(len(route)), str(len(route))]]
+        lowest = sorted(route, key=lambda pull: int(pull[1]))[:10]
+        assert audit.ask("MISSING", 0) == [["missing", *pull[1:4], pull[5], "1000"] for pull in lowest]
+
 
 def full_count():
     """The most draws and boxes: every one of a million ballots, each in a box of its own."""
@@ -122,5 +156,6 @@ def full_count():
         assert int(last["box"]) == int(digest, 16) % 1_000_000
 
 
-longest_pages()
-full_count()
+if __name__ == "__main__":
+    longest_pages()
+    full_count()
