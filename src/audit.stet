@@ -101,3 +101,16 @@ pub proof fn Audit.every_pick_is_in_a_route(self, pick: Int) {
 
   prove teams.times_assigned(@teams.routes, pick) == 1
 }
+
+pub proof fn Audit.no_pick_is_in_two_places(self, team: Size, at: Size) {
+  require team < @teams.routes.size and at < @teams.routes[team].size
+
+  pick = @teams.routes[team][at].pick
+  claim every other_team, route in @teams.routes {
+    every other_at, pull in route {
+      if pull.pick == pick { other_team == team and other_at == at }
+    }
+  }
+
+  prove teams.times_assigned(@teams.routes, pick) == 1
+}

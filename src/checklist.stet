@@ -54,34 +54,55 @@ pub fn Checklist.count(self, kind: Outcome) -> Size {
   @counts[Int(kind)]
 }
 
-// Whether `found` is places from `from` on that have this kind of outcome, in rising order, with
-// none passed over.
-pub spec fn are_first(found: [Size], outcomes: [Outcome], kind: Outcome, from: Int) -> Bool {
-  (every at in found { from <= at < outcomes.size and outcomes[at] == kind })
-    and (every later, at in found {
-      every earlier in 0..later { found[earlier] < at }
-    })
-    and every at, outcome in outcomes {
-      if outcome == kind and from <= at <= (found.last() else -1) { found.has(at) }
-    }
+// Returns the first place from `from` on that has this kind of outcome.
+pub fn Checklist.first(self, kind: Outcome, from: Int = 0) -> Size? {
+  claim if result is some(at) { from <= at and @outcomes.get(at) == kind }
+  claim every at in from..(result else @outcomes.size) { @outcomes.get(at) != kind }
+
+  @places[Int(kind)].first_from(from)
+}
+
+// The places in `from..to` that have this kind of outcome, in rising order.
+pub spec fn places_with(outcomes: [Outcome], kind: Outcome, from: Int, to: Int) -> [Int] {
+  range_list(from, to).filter(at => outcomes.get(at) == kind)
 }
 
 // Returns the first `limit` places from `from` on that have this kind of outcome, or all there are.
 pub fn Checklist.find(self, kind: Outcome, limit: Size, from: Int = 0) -> List<Size> {
-  claim result.size <= limit and are_first(result, @outcomes, kind, from)
-  claim result.size == limit or every at, outcome in @outcomes {
-    if outcome == kind and at >= from { result.has(at) }
-  }
+  spec all = places_with(@outcomes, kind, from, @outcomes.size)
+  claim result.size == min(limit, all.size) and every rank, at in result { at == all[rank] }
 
   var found = List<Size>(), next = from
   while found.size < limit {
-    invariant found.size <= limit and are_first(found, @outcomes, kind, from)
-    invariant next == if found.last() is some(last) { last + 1 } else { from }
+    invariant found.size <= limit and from <= next <= max(from, @outcomes.size)
+    invariant found.map(at => Int(at)) + places_with(@outcomes, kind, next, @outcomes.size) == all
+    decreases limit - found.size
 
-    at = @places[Int(kind)].first_from(next) else break
+    first = @first(kind, next)
+    proof first_place_comes_first(@outcomes, kind, next, first else @outcomes.size)
+    at = first else break
     found.push(at)
     next = at + 1
   }
 
   found
+}
+
+proof fn first_place_comes_first(outcomes: [Outcome], kind: Outcome, from: Int, first: Int) {
+  require first == outcomes.size or (from <= first and outcomes.get(first) == kind)
+  require every at in from..first { outcomes.get(at) != kind }
+  claim places_with(outcomes, kind, from, outcomes.size)
+    == if first == outcomes.size {
+      []
+    } else {
+      [first] + places_with(outcomes, kind, first + 1, outcomes.size)
+    }
+
+  decreases first - from
+
+  if from < outcomes.size {
+    prove range_list(from, outcomes.size) == [from] + range_list(from + 1, outcomes.size)
+  }
+
+  if from < first { first_place_comes_first(outcomes, kind, from + 1, first) }
 }

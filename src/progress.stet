@@ -1,7 +1,7 @@
 // How far an audit has got: each pick's latest report, arranged for the questions that are asked.
 import ./audit { Audit }
 import ./checklist { Checklist }
-import ./reports { Report }
+import ./reports { Outcome, Report }
 import ./teams { Pull }
 
 // Where a pick is in the routes. Both are indexes.
@@ -32,9 +32,13 @@ spec fn are_places_in(places: [Place], audit: Audit) -> Bool {
         and place.at < routes[place.team].size
         and routes[place.team][place.at].pick == index + 1
     })
-    and every team, route in routes {
-      every at, pull in route { places.get(pull.pick - 1) == Place { team, at } }
-    }
+    and every team, route in routes { has_places_of(places, team, route) }
+}
+
+spec fn has_places_of(places: [Place], team: Int, route: [Pull]) -> Bool {
+  every at, pull in route {
+    places.get(pull.pick - 1) is some(place) and place.team == team and place.at == at
+  }
 }
 
 spec fn follows_route(checklist: Checklist, route: [Pull], latest: [Report]) -> Bool {
@@ -57,8 +61,25 @@ fn places_in(audit: Audit) -> List<Place> {
   claim are_places_in(result, audit)
 
   var places = List.filled(audit.sample.picks.size, Place { team: 0, at: 0 })
-  for team, route in audit.teams.routes {
-    for at, pull in route { places[pull.pick - 1] = Place { team, at } }
+  routes = audit.teams.routes
+  for team, route in routes {
+    invariant places.size == audit.sample.picks.size
+    invariant every earlier in 0..team { has_places_of(places, earlier, routes[earlier]) }
+
+    for at, pull in route {
+      invariant places.size == audit.sample.picks.size
+      invariant every earlier in 0..team { has_places_of(places, earlier, routes[earlier]) }
+      invariant has_places_of(places, team, route[..at])
+
+      proof audit.no_pick_is_in_two_places(team, at)
+      places[pull.pick - 1] = Place { team, at }
+    }
+  }
+
+  prove every index, place in places {
+    routes.get(place.team)?.get(place.at)?.pick == index + 1
+  } by {
+    audit.every_pick_is_in_a_route(index + 1)
   }
 
   places
@@ -88,16 +109,34 @@ pub fn Progress.record(edit self, pick: Int, report: Report) uses nothing {
   @by_route[team].set(at, report.outcome)
 }
 
+pub spec fn Progress.outcome_of(self, pick: Int) -> Outcome? { @latest.get(pick - 1)?.outcome }
+
+// Whether this many rounds have no open pull, and the next round, if there is one, has one.
+pub spec fn Progress.has_finished(self, routes: [List<Pull>], rounds: Int) -> Bool {
+  0 <= rounds <= @audit.round_sizes.size
+    and (every route in routes {
+      every pull in route { pull.round > rounds or @outcome_of(pull.pick) != :open }
+    })
+    and (rounds == @audit.round_sizes.size or any route in routes {
+      any pull in route { pull.round == rounds + 1 and @outcome_of(pull.pick) == :open }
+    })
+}
+
 // How many rounds, counting from the first, have no open pick.
 pub fn Progress.rounds_finished(self) -> Int {
-  [first_open] = @by_pick.find(:open, 1)[..] else return @audit.round_sizes.size
+  claim @has_finished(@audit.teams.routes, result)
+
+  first_open = @by_pick.first(:open) else return @audit.round_sizes.size
+  spec place = @places[first_open]
+  prove @audit.teams.routes[place.team][place.at].pick == first_open + 1
   @audit.round_of(first_open + 1) - 1
 }
 
 // The same, of one team's picks alone.
 pub fn Progress.rounds_finished_by(self, team: Size) -> Int {
   require team < @by_route.size
+  claim @has_finished([@audit.teams.routes[team]], result)
 
-  [first_open] = @by_route[team].find(:open, 1)[..] else return @audit.round_sizes.size
+  first_open = @by_route[team].first(:open) else return @audit.round_sizes.size
   @audit.teams.routes[team][first_open].round - 1
 }
