@@ -71,6 +71,7 @@ pub spec fn places_with(outcomes: [Outcome], kind: Outcome, from: Int, to: Int) 
 pub fn Checklist.find(self, kind: Outcome, limit: Size, from: Int = 0) -> List<Size> {
   spec all = places_with(@outcomes, kind, from, @outcomes.size)
   claim result.size == min(limit, all.size) and every rank, at in result { at == all[rank] }
+  claim every at in result { at < @outcomes.size }
 
   var found = List<Size>(), next = from
   while found.size < limit {

@@ -97,3 +97,24 @@ pub proof fn next_and_pick_agree(audit: Audit, team: Int, next: Exchange, at: In
     }
   }
 }
+
+// Nobody is sent for a ballot that's been dealt with, or told to stop while one is left.
+pub proof fn todo_lists_only_open_picks(audit: Audit, team: Int, step: Exchange) {
+  require 1 <= team <= audit.teams.routes.size
+  require step.is_with(audit) and step.request.question is :todo(asked) and asked == team
+
+  route = audit.teams.routes[team - 1]
+  told = protocol.lines_in(step.reply)
+  claim told.size >= 2
+  claim every line in told[2..] {
+    any pull in route {
+      line[1] == signed_decimal(pull.pick) and step.progress.outcome_of(pull.pick) == :open
+    }
+  }
+
+  claim (told.size == 2) == every pull in route { step.progress.outcome_of(pull.pick) != :open }
+
+  reply_is_the_answer(audit, step)
+  open = open_pulls(route, step.progress.latest)
+  prove every at, line in told[2..] { shows_open_pull(line, step.progress, open, at) }
+}

@@ -44,6 +44,9 @@ pub fn page_end(route: [Pull], done: Size, max_pulls: Size = page_size) -> Size 
     result == done + max_pulls and every at in done..result { not closes_box(route, at) }
   }
 
+  // It takes in as many whole boxes as fit.
+  claim every at in result..min(done + max_pulls, route.size) { not closes_box(route, at) }
+
   limit = min(done + max_pulls, route.size)
   for at in reverse done..limit {
     if closes_box(route, at) { return at + 1 }

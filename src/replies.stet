@@ -1,6 +1,6 @@
 // Works out the reply to a datagram. Nothing here changes any state. A report is saved first, by
 // live.stet.
-part conversations, proofs/replies
+part conversations, outcome_pages, proofs/replies
 
 import codec
 import sha256
@@ -10,22 +10,49 @@ import ./checklist { Checklist }
 import ./pages
 import ./progress { Place, Progress }
 import ./protocol { Line, Refusal, Reply, Request, Submission, Tag }
-import ./reports { Report }
+import ./reports { Outcome, Report }
 import ./sample
 import ./teams { Pull }
 
-const todo_page_size = 8
-const missing_page_size = 10
-
 // Returns the report in a datagram, unless it's to be refused whatever its number is.
 pub fn submission_in(progress: Progress, datagram: [u8]) -> Submission? uses nothing {
+  claim never panics
+  claim terminates
+
+  // Only a pick's own team can report on it, and only with this audit's list and seed.
+  claim if result is some(submission) {
+    protocol.parse(datagram)?.request is some(request)
+      and request.list == progress.audit.list.fingerprint
+      and request.question == :report(submission)
+      and is_from_its_team(submission, progress.audit)
+  }
+
+  // Every such report is passed on.
+  claim every tag: Tag {
+    every request: Request {
+      if protocol.carries(datagram, tag, request)
+          and request.list == progress.audit.list.fingerprint
+          and request.question is :report(submission)
+          and is_from_its_team(submission, progress.audit) {
+        result == submission
+      }
+    }
+  }
+
   request = try (try protocol.parse(datagram)).request
   :report(submission) = request.question else return none
   if request.list != progress.audit.list.fingerprint { return none }
   if refusal_of(progress, submission) is none { submission } else { none }
 }
 
+spec fn is_from_its_team(submission: Submission, audit: Audit) -> Bool {
+  route = audit.teams.routes.get(submission.team - 1) else return false
+  submission.seed == audit.sample.seed and any pull in route { pull.pick == submission.pick }
+}
+
 fn refusal_of(progress: Progress, submission: Submission) -> Refusal? {
+  claim (result is none) == is_from_its_team(submission, progress.audit)
+
   if submission.seed != progress.audit.sample.seed { return :wrong_seed }
   if not progress.has_team(submission.team) { return :no_such_team }
   if not progress.has_pick(submission.pick) { return :no_such_pick }
@@ -110,6 +137,46 @@ fn answer(progress: Progress, request: Request, saved: Report?) -> Reply {
     }
   }
 
+  // Each team is told its own open picks and counts.
+  claim if request.list == audit.list.fingerprint and request.question is :todo(team) {
+    if 1 <= team <= audit.teams.routes.size {
+      result is :answer(lines) and shows_todo(lines, progress, team - 1)
+    } else {
+      result is :refusal(:no_such_team)
+    }
+  }
+
+  claim if request.list == audit.list.fingerprint and request.question is :team_status(team) {
+    if 1 <= team <= audit.teams.routes.size {
+      result is :answer(lines)
+        and shows_status(lines, progress, progress.by_route[team - 1].outcomes, [
+          audit.teams.routes[team - 1],
+        ])
+    } else {
+      result is :refusal(:no_such_team)
+    }
+  }
+
+  claim if request.list == audit.list.fingerprint and request.question is :status {
+    result is :answer(lines)
+      and shows_status(lines, progress, progress.by_pick.outcomes, audit.teams.routes)
+  }
+
+  claim if request.list == audit.list.fingerprint and request.question is :missing(after) {
+    result is :answer(lines) and shows_missing(lines, progress, after)
+  }
+
+  // A report gets `OK` exactly when it's from its pick's team, and is the one that's saved.
+  claim if request.list == audit.list.fingerprint and request.question is :report(submission) {
+    report = submission.report
+    if is_from_its_team(submission, audit) and saved == report and report.number >= 1 {
+      result is :answer(lines)
+        and lines == [["outcome", report.outcome.name, signed_decimal(report.number)]]
+    } else {
+      result is :refusal(_)
+    }
+  }
+
   if request.list != progress.audit.list.fingerprint { return :refusal(:wrong_list) }
   match request.question {
     :info => :answer(summary(progress.audit))
@@ -149,15 +216,6 @@ fn summary(audit: Audit) -> List<Line> {
     ["sample", "{audit.sample.picks.size}"],
     ["rounds", "{audit.round_sizes.size}"],
     ["teams", "{audit.teams.routes.size}"],
-  ]
-}
-
-fn status(checklist: Checklist, rounds_finished: Int) -> List<Line> {
-  [
-    ["pulled", "{checklist.count(:pulled)}"],
-    ["missing", "{checklist.count(:missing)}"],
-    ["open", "{checklist.count(:open)}"],
-    ["finished", "{rounds_finished}"],
   ]
 }
 
@@ -234,7 +292,17 @@ fn derivation(progress: Progress, number: Int) -> List<Line> {
   ]
 }
 
-fn outcome_line(report: Report) -> Line { ["outcome", report.outcome.name, "{report.number}"] }
+fn outcome_line(report: Report) -> Line {
+  claim result == ["outcome", report.outcome.name, signed_decimal(report.number)]
+  claim protocol.is_one_line(result) and protocol.line_size(result) <= 36
+
+  proof number_is_one_field(report.number)
+  prove protocol.is_one_field(report.outcome.name) and report.outcome.name.size <= 7 by {
+    cases report.outcome
+  }
+
+  ["outcome", report.outcome.name, "{report.number}"]
+}
 
 // Whether these lines go on from a team's first `done` pulls, and end with a bookmark for the rest.
 spec fn shows_page(lines: [Line], audit: Audit, team: Int, done: Int) -> Bool {
@@ -288,6 +356,8 @@ fn page(audit: Audit, team: Size, done: Size) -> List<Line> {
 }
 
 fn pull_line(list: BatchList, route: [Pull], at: Size) -> Line {
+  require at < route.size
+
   location = route[at].location
   batch = list.batches[location.batch]
   [
@@ -300,43 +370,5 @@ fn pull_line(list: BatchList, route: [Pull], at: Size) -> Line {
     location.directions.end.name,
     "{location.directions.count}",
     if pages.closes_box(route, at) { "close" } else { "keep" },
-  ]
-}
-
-// The first page of what's left of a team's route, once only its open picks are kept.
-fn todo_page(progress: Progress, team: Size) -> List<Line> {
-  route = progress.audit.teams.routes[team]
-  checklist = progress.by_route[team]
-
-  // The pull after a full page says whether that page's last one closes its box.
-  ahead = checklist.find(:open, todo_page_size + 1).map(at => route[at])
-  done = route.size - checklist.count(:open)
-  var lines: List<Line> = [["progress", "{done}", "{route.size}"]]
-  for at in 0..pages.page_end(ahead, 0, todo_page_size) {
-    var line = pull_line(progress.audit.list, ahead, at)
-    line.push("{progress.latest[ahead[at].pick - 1].number}")
-    lines.push(line)
-  }
-
-  lines
-}
-
-fn missing_page(progress: Progress, after: Int) -> List<Line> {
-  // Picks are numbered from 1, so the one after `after` has that index.
-  progress.by_pick.find(:missing, missing_page_size, from: after)
-    .map(index => missing_line(progress, index))
-}
-
-fn missing_line(progress: Progress, index: Size) -> Line {
-  Place { team, at } = progress.places[index]
-  location = progress.audit.teams.routes[team][at].location
-  list = progress.audit.list
-  [
-    "missing",
-    "{index + 1}",
-    list.boxes[location.box],
-    list.batches[location.batch].name,
-    "{location.position}",
-    "{team + 1}",
   ]
 }

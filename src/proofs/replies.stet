@@ -19,12 +19,12 @@ proof fn number_is_one_field(n: Int) {
   number_reads_back(n, 0)
 }
 
-proof fn pull_line_is_short(line: Line, audit: Audit, team: Size, at: Size) {
+proof fn pull_line_is_short(line: [[u8]], audit: Audit, team: Size, pulls: [Pull], at: Int) {
   require team < audit.teams.routes.size
-  require shows_pull(line, audit.list, audit.teams.routes[team], at)
+  require shows_pull(line, audit.list, pulls, at) and audit.teams.routes[team].has(pulls[at])
   claim protocol.is_one_line(line) and protocol.line_size(line) <= 131
 
-  pull = audit.teams.routes[team][at]
+  pull = pulls[at]
   batch = audit.list.batches[pull.location.batch]
   name_is_one_field(audit.list.boxes[batch.box])  // The box's name is outside text too.
   name_is_one_field(batch.name)
@@ -43,7 +43,7 @@ proof fn page_is_sendable(lines: [Line], audit: Audit, team: Size, done: Size) {
   prove every at, line in pulls {
     protocol.is_one_line(line) and protocol.line_size(line) <= 131
   } by {
-    pull_line_is_short(line, audit, team, done + at)
+    pull_line_is_short(line, audit, team, audit.teams.routes[team], done + at)
   }
 
   prove pulls.sum(line => protocol.line_size(line)) <= 131 * pulls.size
@@ -53,6 +53,55 @@ proof fn page_is_sendable(lines: [Line], audit: Audit, team: Size, done: Size) {
   prove protocol.is_one_line(lines[0]) and protocol.line_size(lines[0]) <= 25
   prove protocol.is_one_line(lines[lines.size - 1])
     and protocol.line_size(lines[lines.size - 1]) <= 22
+}
+
+proof fn todo_is_sendable(lines: [Line], progress: Progress, team: Size) {
+  require shows_todo(lines, progress, team)
+  claim protocol.is_sendable(lines)
+
+  route = progress.audit.teams.routes[team]
+  open = open_pulls(route, progress.latest)
+  pulls = lines[1..]
+  prove every at, line in pulls {
+    protocol.is_one_line(line) and protocol.line_size(line) <= 151
+  } by {
+    prove shows_open_pull(line, progress, open, at)
+    pull_line_is_short(line[..9], progress.audit, team, open, at)
+    number_is_one_field(progress.latest[open[at].pick - 1].number)
+  }
+
+  prove pulls.sum(line => protocol.line_size(line)) <= 151 * pulls.size
+  number_is_one_field(route.size - open.size)
+  number_is_one_field(route.size)
+  prove protocol.is_one_line(lines[0]) and protocol.line_size(lines[0]) <= 25
+}
+
+proof fn open_pulls_are_grouped(route: [Pull], latest: [Report]) {
+  require teams.is_grouped(route)
+  claim teams.is_grouped(open_pulls(route, latest))
+
+  if route.size > 0 { open_pulls_are_grouped(route[..route.size - 1], latest) }
+}
+
+proof fn open_places_have_open_pulls(
+  route: [Pull],
+  latest: [Report],
+  outcomes: [Outcome],
+  end: Int,
+) {
+  require 0 <= end <= route.size and outcomes.size == route.size
+  require every at, pull in route { latest.get(pull.pick - 1)?.outcome == outcomes[at] }
+
+  places = checklist.places_with(outcomes, :open, 0, end)
+  open = open_pulls(route[..end], latest)
+  claim places.size == open.size and outcomes[..end].count(outcome => outcome == :open) == open.size
+  claim every rank, at in places { route.get(at) == open[rank] }
+
+  if end > 0 {
+    open_places_have_open_pulls(route, latest, outcomes, end - 1)
+    prove range_list(0, end) == range_list(0, end - 1) + [end - 1]
+    prove route[..end] == route[..end - 1] + [route[end - 1]]
+  }
 }
 
 proof fn page_follows_its_bookmark(audit: Audit, team: Int, done: Int, step: Exchange) {
