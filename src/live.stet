@@ -10,18 +10,61 @@ pub shared port Live = Served { submission_in, record, reply_to }
 pub data Served { progress: Progress }
 
 fn Served.submission_in(self, datagram: [u8]) -> Submission? {
+  claim result == replies.submission_in(@progress, datagram)
+
   replies.submission_in(@progress, datagram)
 }
 
-fn Served.record(edit self, pick: Int, report: Report) { @progress.record(pick, report) }
+fn Served.record(edit self, pick: Int, report: Report) {
+  claim identical(@progress.audit, old @progress.audit)
+  claim before Progress.record(_, recorded_pick, recorded) {
+    recorded_pick == pick and recorded == report
+  }
+
+  claim Progress.record.calls.size == 1
+
+  @progress.record(pick, report)
+}
 
 fn Served.reply_to(self, datagram: [u8], saved: Report?) -> Text? {
+  claim result == replies.reply_to(@progress, datagram, saved)
+
   replies.reply_to(@progress, datagram, saved)
 }
 
 // Returns the reply to a datagram, once any report in it has been saved. It's none if nothing
 // should be sent.
 pub fn respond_to(datagram: [u8]) -> Text? {
+  // Only this datagram's report is saved, and only what the store returns is ever shown.
+  claim before Live.submission_in(asked) { asked == datagram }
+  claim before terms.save_report(pick, report) {
+    last Live.submission_in(_) returned some(submission)
+      and pick == submission.pick
+      and report == submission.report
+  }
+
+  claim before Live.record(pick, report) {
+    last terms.save_report(saved_pick, _) returned latest
+      and pick == saved_pick
+      and report == latest
+  }
+
+  // A report is answered as the store left it, and by then every other request sees it too.
+  claim before Live.reply_to(asked, saved) {
+    asked == datagram
+      and if saved is some(report) {
+        last terms.save_report(_, _) returned latest and report == latest and Live.record called
+      } else {
+        Live.submission_in returned none
+      }
+  }
+
+  claim if terms.save_report failed _ {
+    result is none
+  } else {
+    last Live.reply_to(_, _) returned reply and result == reply
+  }
+
   submission = Live.submission_in(datagram) else return Live.reply_to(datagram, none)
 
   // A save that fails may still have reached the disk, so neither `OK` nor a refusal is sure to be

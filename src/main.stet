@@ -54,6 +54,14 @@ claim before serve(_, progress) {
     and route_hashes.of_each_round(audit) == hashes
 }
 
+// The outcomes that are served begin as the saved ones, and change only as a report is saved.
+claim before serve(_, progress) {
+  last terms.saved_reports(_) returned saved and progress.latest == saved
+}
+
+claim never uses terms.save_report except [live.respond_to]
+claim never uses Live except [live.respond_to]
+
 // Nothing is saved or served from a list that disagrees with a total on the command line.
 claim before terms.save(_, _, _) {
   last cli.read<Options>(_, _, _, _, _) returned options

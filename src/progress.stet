@@ -52,8 +52,16 @@ pub fn Progress.new(take audit: Audit, take latest: List<Report>) -> Progress us
 
   places = places_in(audit)
   by_pick = Checklist(latest.map(report => report.outcome))
-  by_route =
-    audit.teams.routes.map(route => Checklist(route.map(pull => latest[pull.pick - 1].outcome)))
+  var by_route = List<Checklist>()
+  for team, route in audit.teams.routes {
+    invariant by_route.size == team
+    invariant every earlier, checklist in by_route {
+      follows_route(checklist, audit.teams.routes[earlier], latest)
+    }
+
+    by_route.push(Checklist(route.map(pull => latest[pull.pick - 1].outcome)))
+  }
+
   Progress { audit, latest, places, by_pick, by_route }
 }
 

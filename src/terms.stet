@@ -160,15 +160,40 @@ fn State.offer_report(edit self, pick: Int, report: Report) -> Report {
 
 // Saves a report if it's the pick's next one. Returns the pick's latest, once that's on disk.
 pub fn save_report(pick: Int, report: Report) -> Report {
+  claim if succeeds {
+    (last saved_state.Database<State>.change<Report>(_, _, _) returned latest and result == latest)
+      or (last saved_state.Database<State>.state(_) returned state
+        and result == state.latest_report(pick)
+        and report.number <= result.number)
+  }
+
   // A repeat or a late copy needs no change, so it's answered even while the disk is failing.
   on_disk = database.state().latest_report(pick)
   if report.number <= on_disk.number { return on_disk }
 
-  database.change(rules.no_caller(), (state, _) => state.offer_report(pick, report))
+  database.change(rules.no_caller(), (state, _) => {
+    claim result == state.latest_report(pick)
+      and state.reports.differs_only_at(old state.reports, pick)
+    claim if report.number == (old state).latest_report(pick).number + 1 {
+      result == report
+    } else {
+      result == (old state).latest_report(pick)
+    }
+
+    claim state.terms == old state.terms
+      and state.round_sizes == old state.round_sizes
+      and state.route_hashes == old state.route_hashes
+
+    state.offer_report(pick, report)
+  })
 }
 
 // Returns the latest report that's on disk for each pick in a sample of this size.
 pub fn saved_reports(size: SampleSize) -> List<Report> {
+  claim result.size == size
+  claim last saved_state.Database<State>.state(_) returned state
+    and every index, report in result { report == state.latest_report(index + 1) }
+
   state = database.state()
   List.filled_by(size, index => state.latest_report(index + 1))
 }
