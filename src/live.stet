@@ -7,7 +7,14 @@ import ./terms
 
 pub shared port Live = Served { submission_in, record, reply_to }
 
-pub data Served { progress: Progress }
+pub type Served { progress: Progress }
+  claim every method { identical(@progress.audit, old @progress.audit) }
+
+pub fn Served.new(take progress: Progress) -> Served {
+  claim identical(result.progress, old progress)
+
+  Served { progress }
+}
 
 fn Served.submission_in(self, datagram: [u8]) -> Submission? {
   claim result == replies.submission_in(@progress, datagram)
@@ -16,7 +23,6 @@ fn Served.submission_in(self, datagram: [u8]) -> Submission? {
 }
 
 fn Served.record(edit self, pick: Int, report: Report) {
-  claim identical(@progress.audit, old @progress.audit)
   claim before Progress.record(_, recorded_pick, recorded) {
     recorded_pick == pick and recorded == report
   }

@@ -150,7 +150,10 @@ fn handle_datagram(socket: net.Socket, datagram: Datagram) {
 
 // Answers requests until the process is told to stop.
 fn serve(socket: net.Socket, take progress: Progress) {
-  with Live = Served { progress } {
+  claim before Served.new(served) { identical(served, old progress) }
+  claim Served.new.calls.size <= 1
+
+  with Live = Served(progress) {
     was_told_to_stop = tasks.cancel_when(
       () => {
         tasks.workers<Datagram>(

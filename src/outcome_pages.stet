@@ -1,5 +1,5 @@
-// The answers to TODO, STATUS and MISSING. What each shows is stated in terms of the routes and the
-// latest reports alone, so they all agree with each other and with PICK.
+// The answers to TODO, STATUS and MISSING. They agree with each other and with PICK, since a
+// Progress's checklists always agree with its reports.
 part of replies
 
 const todo_page_size = 8
