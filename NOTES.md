@@ -12,8 +12,8 @@ None.
 6. Only one team ever opens a box, and it opens it at most once in each round, unless it goes back
    for a pick that it skipped or reopened.
 7. Nobody can use the server to flood someone else: a reply is never larger than its request.
-8. A handheld that follows its pages is given its team's route exactly once, in order. An observer
-   is told the same ballot and team, and the round that added the pick.
+8. A handheld that follows `NEXT`'s pages is given its team's route exactly once, in order. An
+   observer is told the same ballot and team, and the round that added the pick.
 9. A round is saved before any of its picks is given out, and only by a server that has its port.
 10. If a total is given, no pick is ever given out from a list that disagrees with it.
 11. Once a round is saved, every server that starts on that folder gives each team the same pulls
@@ -68,7 +68,7 @@ None.
   one number, the first to be saved stands, and the other is `out_of_step`.
 - Only a pick's latest report is kept. A report may give the outcome that the pick already has, and
   is counted like any other.
-- A report that can't be saved, as on a full disk, gets no reply, so the handheld sends it again.
+- While the disk is full or failing, a repeat or a late copy of a saved report is still answered.
 - A report's seed is compared as text, so any other word is `wrong_seed`, even one that isn't digits.
 - A number that's negative, or 2^63 or more, is `bad_request` in every request, even as `after`.
 - A round in which a team has no picks counts toward its `finished`, once its earlier rounds do.

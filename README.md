@@ -2,6 +2,7 @@
 
 A UDP server for auditing paper ballots. From a batch list and a seed that was rolled in public, it
 draws a random sample, and tells each team the box, batch and position of the ballots to retrieve.
+Teams report each ballot as pulled or missing, so the supervisor can tell when a round is done.
 Observers can ask how any pick was derived, and check it with their own tools.
 
 ## Running it
@@ -15,7 +16,8 @@ The batch list is CSV with the columns `box`, `batch` and `ballots`. Other colum
 **Take the numbers for `--ballots` and `--boxes` from the center's own records, and not from the
 list.** The server won't start on a list that has another number, as it may if it has a row of totals
 or was cut short. Either option may be left out, at any start. Every start that succeeds prints the
-list's totals, as in `boxes 3, batches 4, ballots 876`.
+list's totals, as in `boxes 3, batches 4, ballots 876`, and the picks' outcomes, as in
+`pulled 3, missing 1, open 8`.
 
 To ask the server something, from bash in another terminal:
 
@@ -43,36 +45,61 @@ So the team opens box South, and takes the 72nd ballot from the top of batch 1, 
 from the bottom. **It leaves a placeholder sheet for each ballot that it takes,** and counts those
 sheets as ballots, in this round and in later ones.
 
+**Each pick's *outcome* is `open` until its team reports it as `pulled` or `missing`:**
+
+    ask REPORT t2 "$list" 3546311556112163624615351222 2 6 pulled 1
+
+`TODO` then gives team 2 its other picks, with no bookmark, so a replacement handheld can take over.
+`STATUS` says which rounds are finished, and `MISSING` lists the ballots that can't be found. A
+missing ballot stays in the sample, and nothing is drawn in its place.
+
 **To enlarge the sample,** stop the server and start it with a larger `--sample`. That adds a
 *round*, whose picks go at the end of each team's route, and handhelds go on from where they were.
+The earlier picks keep their outcomes, and needn't be finished first.
 The `--data` folder remembers the audit, so the server won't start with another seed, list or number
 of teams, or a smaller sample. Keep that folder until the audit is over. With `DATA_THERE=1` in the
 environment, a mistyped folder is an error and not a new audit. Write each round's size in the
 audit's minutes. If the folder is lost, start the build that last ran with each of those sizes, in
 order, to get the same routes back.
 
+**A lost folder loses its reports,** so every pick is open again. To carry on from the placeholders:
+1. Before you start the server, clear each handheld's report numbers and any reports that it hasn't
+   sent. Every pick's reports count from 1 again.
+2. Each team follows `TODO` from the beginning, which means opening its boxes again.
+3. Where the count ends on a placeholder, that ballot has been pulled. **The team takes nothing,** and
+   reports the pick as `pulled`.
+4. Anywhere else, it pulls the ballot as usual, or reports it as `missing` if it still can't be found.
+
+Do the same with an old copy of the folder, where `TODO` lists only what was open when it was made.
+A folder from before reports also begins with every pick open, and its teams catch up in that way.
+
 **A new build can be installed during an audit.** The folder keeps a hash of each round's routes. A
 build that would give any team other pulls, or another order, doesn't start. It names the first round
 that differs, and you go back to the earlier build. A folder from before these hashes gets them at
 its next start, so make that start with a build whose routes haven't been changed. Builds from before
-the hashes then refuse the folder.
+the hashes then refuse the folder. In the same way, builds from before reports refuse a folder that
+has any. Don't use the `go-back:` line in their log, since it drops that data.
 
 The exit code is 2 for a bad option or list, or a build that would change a route, 3 if the data is
 in use, 4 if it's damaged, and 1 for any other failure. The limits are 1,000,000 picks, 1,000 teams,
 1,000,000 ballots in a batch, 100 digits in the seed, 40 bytes in a name and 16 MiB in the list. The
 largest audit, a full count of a million ballots, takes about 10 seconds to start and 500 MB of
-memory.
+memory. Its requests take about as long as a small audit's, however many picks have been reported.
 
 ## The protocol
 A request is one datagram of words, **padded with spaces to 1,400 bytes**. A reply is one datagram of
-lines, whose fields are separated by tabs. No request changes anything, so if no reply comes, send it
-again.
+lines, whose fields are separated by tabs. Only `REPORT` changes anything, and a repeat of one
+doesn't, so if no reply comes, send the request again.
 
 | Request | Lines after `OK tag` |
 |-|-|
 | `INFO tag list` | `boxes`, `batches`, `ballots`, `seed`, `sample`, `rounds` and `teams` |
 | `NEXT tag list team bookmark` | `progress done total`, up to ten `pull` lines, and `next bookmark` |
-| `PICK tag list number` | `pick`, `draw`, `input`, `sha256`, `ballots`, `ballot`, `box`, `batch`, `before`, `size`, `position`, `count end n`, `round` and `team` |
+| `PICK tag list number` | `pick`, `draw`, `input`, `sha256`, `ballots`, `ballot`, `box`, `batch`, `before`, `size`, `position`, `count end n`, `round`, `team` and `outcome outcome reports` |
+| `REPORT tag list seed team pick outcome number` | `outcome outcome number` |
+| `TODO tag list team` | `progress done total`, and up to eight `pull` lines |
+| `STATUS tag list`, `STATUS tag list team` | `pulled`, `missing`, `open` and `finished`, of all the picks or of that team's |
+| `MISSING tag list after` | `missing pick box batch position team`, for the first ten missing picks numbered above `after` |
 
 - `tag` is 1 to 16 ASCII letters and digits. Use a new one for each question, and ignore a reply
   that has another.
@@ -81,19 +108,29 @@ again.
   A page with no `pull` lines means that the team is done for now. Teams are numbered from 1.
 - A `pull` line has the pick's number, the box, the batch, the batch's size, the position from the
   top, the end to count from, the count, and whether to `keep` the box open or `close` it.
+- `outcome` is `open`, `pulled` or `missing`. A report may give any of them, so a mistake can be taken
+  back. Its `number` counts that pick's reports, from 1. It's saved if that's one more than the pick's
+  reports so far, and a repeat of the latest gets the same answer. `OK` means that it's on disk.
+- `TODO` gives a team's first open picks, in its route's order, and `done` counts those that aren't
+  open. Each `pull` line ends with one more field, the pick's reports so far, and says `close` if no
+  later open pick is from that box in that round. `NEXT` takes no notice of reports.
+- `finished` is how many rounds, counting from the first, have no open pick.
 
-A refusal is `ERR tag reason`:
+A refusal is `ERR tag reason`, with the first of these that applies:
 
 | Reason | Meaning |
 |-|-|
-| `wrong_list` | The request is based on a different batch list |
-| `no_such_pick`, `no_such_team` | The number is out of range |
-| `bad_bookmark` | It's from another team or another audit, or it has been altered |
 | `bad_request` | The words after the tag are malformed |
+| `wrong_list` | The request is based on a different batch list |
+| `wrong_seed` | The report's seed isn't exactly this audit's |
+| `no_such_team`, `no_such_pick` | The number is out of range |
+| `not_your_pick` | The report is on another team's pick |
+| `out_of_step` | The report is neither the pick's next one nor a repeat of its latest |
+| `bad_bookmark` | It's from another team or another audit, or it has been altered |
 | `needs_padding` | The reply would be larger than the request |
 
 A datagram gets no reply if it doesn't begin with a verb and a tag, isn't UTF-8, is over 1,400 bytes,
-or is too small even for a refusal.
+or is too small even for a refusal. Nor does a report that can't be saved, and the log says why.
 
 ## How picks are made
 1. Ballots are numbered from 1, through the list's rows in order, and from the top of each stack.
@@ -103,7 +140,7 @@ or is too small even for a refusal.
 4. Each box goes to one team for the whole audit. In each round, the new box with the most picks goes
    to the team with the fewest, and so on until all are given out.
 
-`ask PICK t2 "$list" 1` says that pick 1 came from draw 1, and is ballot 740. There are 676 ballots
+`ask PICK t3 "$list" 1` says that pick 1 came from draw 1, and is ballot 740. There are 676 ballots
 `before` its batch, so it's at position 64. To check the draw:
 
     python3 -c 'import hashlib; print(int(hashlib.sha256(b"3546311556112163624615351222,1").hexdigest(), 16) % 876 + 1)'
@@ -122,9 +159,9 @@ or is too small even for a refusal.
 **Requests and replies,** from the bytes of one to the bytes of the other
 - A well-formed request gets `wrong_list` exactly when its `list` differs from the server's, and no
   datagram gets `OK` without the whole of the right `list`.
-- A handheld that follows its pages from `start` is given its team's route, once and in order, and
-  gets an empty page only at the end. A line says `close` exactly when it's the round's last from
-  that box.
+- A handheld that follows `NEXT`'s pages from `start` is given its team's route, once and in order,
+  whatever is reported meanwhile, and gets an empty page only at the end. A line says `close` exactly
+  when it's the round's last from that box.
 - `PICK` answers for every pick in the sample, with its true draw, hash, ballot and round. It names
   the same box, batch, position, count and team as `NEXT` does.
 - A bookmark is accepted only if it's the one that this audit gives that team for that many pulls,
@@ -132,7 +169,18 @@ or is too small even for a refusal.
   if the list, the seed, the number of teams, the team, the count or a round up to its own differs.
 - A padded request never gets `needs_padding`, and no name can split a line or a field.
 - No datagram can make the working out of its reply panic or hang. The server sends nothing over UDP
-  but those replies, one for each, to the sender. None is larger than its request.
+  but those replies, at most one for each, to the sender. None is larger than its request.
+
+**Reports**
+- A report is saved only if it has this audit's list and seed, and names the team that has its pick.
+- A saved report is never removed, and is replaced only by the one with the next number. The store
+  also checks this at each save.
+- A report gets `OK` only if the store has returned it as that pick's latest. The outcomes that are
+  served begin as the saved ones, and change only to a later report that the store has returned.
+- `TODO` gives a team's first open picks, in its route's order, with `close` and the page's end as
+  described. It never lists a pick that's pulled or missing, and is empty only if the team has no
+  open pick. `STATUS`, `MISSING` and `PICK` are worked out from the same reports, as described.
+- No report changes a pick, its team, its place in the route, or the saved terms, rounds or hashes.
 
 **Starting**
 - The check of the totals refuses exactly those lists that disagree with `--ballots` or `--boxes`.
@@ -156,6 +204,8 @@ or is too small even for a refusal.
   quotes can't hide one, is only tested.
 - A bookmark's check is 32 bits of a hash of public facts. So a wrong bookmark passes about one time
   in four billion, and anyone can make a right one.
+- Requests share one copy of the reports in memory. Each step from a datagram to the disk, that copy
+  and the reply is proved. What requests that overlap are told, taken together, is only tested.
 - The claim about following pages is about one run of the server. A walk that spans a restart also
   relies on the routes' hashes, and on no two texts having the same SHA-256.
 - Each build checks itself, and checks its routes and not its replies. One that left out the check,
@@ -167,11 +217,13 @@ or is too small even for a refusal.
 - Which team gets a box (step 4), how evenly that shares the work, and the order of pulls within a
   box. src/teams.tests compares these with a plain version.
 - The exit codes and messages of a refused start, that it leaves the saved audit as it was, and that
-  a folder from before the hashes opens. test/other_builds.py tries builds with real edits.
-- Getting the same routes back after a restart, a crash or a power failure, and refusing to start on
-  a full disk or damaged data. After a crash, data that's cut short in its last save is taken for a
-  save that never finished, so the server logs that and starts without it.
-- `INFO`'s numbers, the totals that are printed, and the replies to requests that are malformed or
-  not padded.
+  a folder from before the hashes or reports opens. test/other_builds.py tries builds with real edits.
+- Getting the same routes and reports back after a restart, a crash or a power failure, and refusing
+  to start on a full disk or damaged data. After a crash, data that's cut short in its last save is
+  taken for a save that never finished, so the server logs that and starts without it.
+- Which reason a report is refused for, other than `wrong_list`, and that a refused one saves nothing.
+- `INFO`'s numbers, the totals and outcomes that are printed, and the replies to requests that are
+  malformed or not padded.
 
 test/largest.py compares the pages for a million picks with a separate implementation in Python.
+slow/all_reported.py reports a million picks, and times the requests. The gate doesn't run it.
