@@ -20,11 +20,7 @@ pub fn Checklist.new(outcomes: [Outcome]) -> Checklist {
   claim result.outcomes == outcomes
 
   var checklist = Checklist {}
-  for at, outcome in outcomes {
-    invariant checklist.outcomes == outcomes[..at]
-
-    checklist.push(outcome)
-  }
+  for outcome in outcomes { checklist.push(outcome) }
 
   checklist
 }
@@ -75,7 +71,7 @@ pub fn Checklist.find(self, kind: Outcome, limit: Size, from: Int = 0) -> List<S
 
   var found = List<Size>(), next = from
   while found.size < limit {
-    invariant found.size <= limit and from <= next <= max(from, @outcomes.size)
+    // What's been found, and then what's still ahead, is all there is.
     invariant found.map(at => Int(at)) + places_with(@outcomes, kind, next, @outcomes.size) == all
     decreases limit - found.size
 

@@ -154,7 +154,6 @@ fn missing_line(progress: Progress, index: Size) -> Line {
   proof name_is_one_field(list.batches[location.batch].name)
   proof number_is_one_field(index + 1)
   proof number_is_one_field(location.position)
-  proof number_is_one_field(team + 1)
   [
     "missing",
     "{index + 1}",

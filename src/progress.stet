@@ -71,11 +71,7 @@ fn places_in(audit: Audit) -> List<Place> {
   var places = List.filled(audit.sample.picks.size, Place { team: 0, at: 0 })
   routes = audit.teams.routes
   for team, route in routes {
-    invariant places.size == audit.sample.picks.size
-    invariant every earlier in 0..team { has_places_of(places, earlier, routes[earlier]) }
-
     for at, pull in route {
-      invariant places.size == audit.sample.picks.size
       invariant every earlier in 0..team { has_places_of(places, earlier, routes[earlier]) }
       invariant has_places_of(places, team, route[..at])
 

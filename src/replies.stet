@@ -297,10 +297,6 @@ fn outcome_line(report: Report) -> Line {
   claim protocol.is_one_line(result) and protocol.line_size(result) <= 36
 
   proof number_is_one_field(report.number)
-  prove protocol.is_one_field(report.outcome.name) and report.outcome.name.size <= 7 by {
-    cases report.outcome
-  }
-
   ["outcome", report.outcome.name, "{report.number}"]
 }
 

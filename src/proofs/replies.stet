@@ -65,15 +65,9 @@ proof fn todo_is_sendable(lines: [Line], progress: Progress, team: Size) {
   prove every at, line in pulls {
     protocol.is_one_line(line) and protocol.line_size(line) <= 151
   } by {
-    prove shows_open_pull(line, progress, open, at)
     pull_line_is_short(line[..9], progress.audit, team, open, at)
     number_is_one_field(progress.latest[open[at].pick - 1].number)
   }
-
-  prove pulls.sum(line => protocol.line_size(line)) <= 151 * pulls.size
-  number_is_one_field(route.size - open.size)
-  number_is_one_field(route.size)
-  prove protocol.is_one_line(lines[0]) and protocol.line_size(lines[0]) <= 25
 }
 
 proof fn open_pulls_are_grouped(route: [Pull], latest: [Report]) {
@@ -99,8 +93,6 @@ proof fn open_places_have_open_pulls(
 
   if end > 0 {
     open_places_have_open_pulls(route, latest, outcomes, end - 1)
-    prove range_list(0, end) == range_list(0, end - 1) + [end - 1]
-    prove route[..end] == route[..end - 1] + [route[end - 1]]
   }
 }
 
