@@ -70,8 +70,9 @@ order, to get the same routes back.
    reports the pick as `pulled`.
 4. Anywhere else, it pulls the ballot as usual, or reports it as `missing` if it still can't be found.
 
-Do the same with an old copy of the folder, where `TODO` lists only what was open when it was made.
-A folder from before reports also begins with every pick open, and its teams catch up in that way.
+Do the same with an old copy of the folder, where `TODO` lists only what was open when it was made,
+and gives the report numbers to go on from. A folder from before reports begins with every pick open,
+and its teams catch up in that way too.
 
 **A new build can be installed during an audit.** The folder keeps a hash of each round's routes. A
 build that would give any team other pulls, or another order, doesn't start. It names the first round
@@ -173,6 +174,7 @@ or is too small even for a refusal. Nor does a report that can't be saved, and t
 
 **Reports**
 - A report is saved only if it has this audit's list and seed, and names the team that has its pick.
+  A start leaves the saved reports as they are.
 - A saved report is never removed, and is replaced only by the one with the next number. The store
   also checks this at each save.
 - A report gets `OK` only if the store has returned it as that pick's latest. The outcomes that are

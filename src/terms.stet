@@ -143,6 +143,8 @@ pub fn save(terms: Terms, size: SampleSize, hashes: [RouteHash]) -> List<SampleS
   claim if succeeds { State.agree_to_routes returned _ }
 
   database.change(rules.no_caller(), (state, _) => {
+    claim identical(state.reports, old state.reports)
+
     state.agree_to(terms, size)
     state.agree_to_routes(hashes)
     copy state.round_sizes
