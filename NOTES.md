@@ -1,7 +1,14 @@
 # Notes
 
 ## Open questions
-None.
+- **Should `PULLED` tick off a pick that was reopened?** Its ticket says that each named pick that's
+  open becomes pulled, but that would break rule 13. Say that a team ticks off a pick by mistake, and
+  takes it back with `REPORT … open 2`. A late copy of the `PULLED` would make it `pulled 3`, and
+  nobody would be sent for that ballot. `PULLED` has no report numbers, so the server can't tell that
+  copy from a new request. Nor would remembering tags help, since the late one may be the first with
+  its tag to arrive. So rule 13 stands: `PULLED` leaves an open pick that has any report as it is,
+  its answer says `pick 20 open 2`, and the team uses `REPORT` for that one. To tick those off too,
+  `PULLED` would have to carry their report numbers.
 
 ## Rules that must always hold
 1. The same seed and batch list always give the same picks, and anyone can work them out.
@@ -25,13 +32,15 @@ None.
 15. `TODO` never lists a pick that's pulled or missing, and is empty only when the team has no open
     pick. `STATUS`, `MISSING` and `PICK` agree with it.
 16. No report changes a pick, its team or its place in the route.
+17. A `PULLED` is saved whole or not at all, even in a crash.
+18. A `PULLED` never changes a pick that it doesn't name, or one that's missing.
 
 ## Other rules
 - A team leaves a placeholder sheet where it pulls a ballot, so every count is of the stack as the
   batch list describes it.
 - The required method is Rivest's SHA-256 sampler, without repeats.
-- Handhelds don't sign in, and the network is trusted. Replies aren't signed, and a flood of
-  datagrams can crowd out real requests while it lasts.
+- Handhelds don't sign in, even to report, and the network is trusted. Replies aren't signed, and a
+  flood of datagrams can crowd out real requests while it lasts.
 - The number of teams is fixed for an audit. Any crew can take over a team's number.
 - The supervisor writes each round's size in the audit's minutes, and restores a lost folder from
   those. The server can't tell that its folder was lost, replaced by an old copy, or cut short in
@@ -68,7 +77,10 @@ None.
   one number, the first to be saved stands, and the other is `out_of_step`.
 - Only a pick's latest report is kept. A report may give the outcome that the pick already has, and
   is counted like any other.
-- While the disk is full or failing, a repeat or a late copy of a saved report is still answered.
+- While the disk is full or failing, a repeat or a late copy of a saved report is still answered. So
+  is a `PULLED` that would change nothing.
+- A `PULLED` is a report under rule 13, so one that's refused as `needs_padding` changes nothing.
+- A `PULLED` names a pick twice if two of its numbers are equal, as `20` and `020` are.
 - A report's seed is compared as text, so any other word is `wrong_seed`, even one that isn't digits.
 - A number that's negative, or 2^63 or more, is `bad_request` in every request, even as `after`.
 - A round in which a team has no picks counts toward its `finished`, once its earlier rounds do.
