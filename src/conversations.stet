@@ -8,7 +8,7 @@ spec data Exchange {
   tag: Tag,
   request: Request,
   progress: Progress,
-  saved: Report?,
+  saved: [Report],
   reply: [u8],
 }
 

@@ -22,17 +22,19 @@ fn Served.submission_in(self, datagram: [u8]) -> Submission? {
   replies.submission_in(@progress, datagram)
 }
 
-fn Served.record(edit self, pick: Int, report: Report) {
+// This is one call for all of a save's picks, so that no request is answered in between.
+fn Served.record(edit self, picks: [Int], saved: [Report]) {
+  require picks.size == saved.size
   claim before Progress.record(_, recorded_pick, recorded) {
-    recorded_pick == pick and recorded == report
+    any at, pick in picks { recorded_pick == pick and recorded == saved[at] }
   }
 
-  claim Progress.record.calls.size == 1
+  claim Progress.record.calls.size == picks.size
 
-  @progress.record(pick, report)
+  for at, pick in picks { @progress.record(pick, saved[at]) }
 }
 
-fn Served.reply_to(self, datagram: [u8], saved: Report?) -> Text? {
+fn Served.reply_to(self, datagram: [u8], saved: [Report]) -> Text? {
   claim result == replies.reply_to(@progress, datagram, saved)
 
   replies.reply_to(@progress, datagram, saved)
@@ -49,19 +51,17 @@ pub fn respond_to(datagram: [u8]) -> Text? {
       and report == submission.report
   }
 
-  claim before Live.record(pick, report) {
-    last terms.save_report(saved_pick, _) returned latest
-      and pick == saved_pick
-      and report == latest
+  claim before Live.record(picks, saved) {
+    last terms.save_report(pick, _) returned latest and picks == [pick] and saved == [latest]
   }
 
   // A report is answered as the store left it, and by then every other request sees it too.
   claim before Live.reply_to(asked, saved) {
     asked == datagram
-      and if saved is some(report) {
-        last terms.save_report(_, _) returned latest and report == latest and Live.record called
+      and if Live.submission_in returned none {
+        saved.is_empty()
       } else {
-        Live.submission_in returned none
+        last terms.save_report(_, _) returned latest and saved == [latest] and Live.record called
       }
   }
 
@@ -71,13 +71,13 @@ pub fn respond_to(datagram: [u8]) -> Text? {
     last Live.reply_to(_, _) returned reply and result == reply
   }
 
-  submission = Live.submission_in(datagram) else return Live.reply_to(datagram, none)
+  submission = Live.submission_in(datagram) else return Live.reply_to(datagram, [])
 
   // A save that fails may still have reached the disk, so neither `OK` nor a refusal is sure to be
   // true. The store logs the cause, and the handheld asks again.
   saved = terms.save_report(submission.pick, submission.report) catch _ { return none }
 
   // This is done for a repeat or a refusal too, in case the earlier save was one of those.
-  Live.record(submission.pick, saved)
-  Live.reply_to(datagram, saved)
+  Live.record([submission.pick], [saved])
+  Live.reply_to(datagram, [saved])
 }

@@ -42,27 +42,36 @@ pub fn submission_in(progress: Progress, datagram: [u8]) -> Submission? uses not
   request = try (try protocol.parse(datagram)).request
   :report(submission) = request.question else return none
   if request.list != progress.audit.list.fingerprint { return none }
-  if refusal_of(progress, submission) is none { submission } else { none }
+  refusal = refusal_of(progress, submission.seed, submission.team, [submission.pick])
+  if refusal is none { submission } else { none }
 }
 
 spec fn is_from_its_team(submission: Submission, audit: Audit) -> Bool {
-  route = audit.teams.routes.get(submission.team - 1) else return false
-  submission.seed == audit.sample.seed and any pull in route { pull.pick == submission.pick }
+  may_report(audit, submission.seed, submission.team, [submission.pick])
 }
 
-fn refusal_of(progress: Progress, submission: Submission) -> Refusal? {
-  claim (result is none) == is_from_its_team(submission, progress.audit)
+// Whether this is the audit's seed, and each of the picks is in this team's route.
+spec fn may_report(audit: Audit, seed: [u8], team: Int, picks: [Int]) -> Bool {
+  route = audit.teams.routes.get(team - 1) else return false
+  seed == audit.sample.seed and every pick in picks {
+    any pull in route { pull.pick == pick }
+  }
+}
 
-  if submission.seed != progress.audit.sample.seed { return :wrong_seed }
-  if not progress.has_team(submission.team) { return :no_such_team }
-  if not progress.has_pick(submission.pick) { return :no_such_pick }
-  if progress.places[submission.pick - 1].team != submission.team - 1 { return :not_your_pick }
+// The first reason that applies to any of the picks.
+fn refusal_of(progress: Progress, seed: Str, team: Int, picks: [Int]) -> Refusal? {
+  claim (result is none) == may_report(progress.audit, seed, team, picks)
+
+  if seed != progress.audit.sample.seed { return :wrong_seed }
+  if not progress.has_team(team) { return :no_such_team }
+  if not picks.all(pick => progress.has_pick(pick)) { return :no_such_pick }
+  if picks.any(pick => progress.places[pick - 1].team != team - 1) { return :not_your_pick }
   none
 }
 
-// Returns none if nothing should be sent. If the datagram has a submission, `saved` is its pick's
-// latest report as that save left it, since `progress` may have a newer one by now.
-pub fn reply_to(progress: Progress, datagram: [u8], saved: Report? = none) -> Text? uses nothing {
+// Returns none if nothing should be sent. If the datagram has a submission, `saved` is the latest
+// report of each pick that it names, as that save left it. `progress` may have newer ones by now.
+pub fn reply_to(progress: Progress, datagram: [u8], saved: [Report] = []) -> Text? uses nothing {
   spec audit = progress.audit
   claim never panics
   claim terminates
@@ -108,7 +117,7 @@ pub fn reply_to(progress: Progress, datagram: [u8], saved: Report? = none) -> Te
   if hint.size <= datagram.size { hint } else { none }
 }
 
-fn answer(progress: Progress, request: Request, saved: Report?) -> Reply {
+fn answer(progress: Progress, request: Request, saved: [Report]) -> Reply {
   spec audit = progress.audit
 
   // A request is refused as the wrong list's exactly when it's based on a different one.
@@ -169,7 +178,7 @@ fn answer(progress: Progress, request: Request, saved: Report?) -> Reply {
   // A report gets `OK` exactly when it's from its pick's team, and is the one that's saved.
   claim if request.list == audit.list.fingerprint and request.question is :report(submission) {
     report = submission.report
-    if is_from_its_team(submission, audit) and saved == report and report.number >= 1 {
+    if is_from_its_team(submission, audit) and saved == [report] and report.number >= 1 {
       result is :answer(lines)
         and lines == [["outcome", report.outcome.name, signed_decimal(report.number)]]
     } else {
@@ -193,10 +202,9 @@ fn answer(progress: Progress, request: Request, saved: Report?) -> Reply {
       :answer(status(progress.by_route[team - 1], progress.rounds_finished_by(team - 1)))
     :next(_, _) | :todo(_) | :team_status(_) => :refusal(:no_such_team)
     :missing(after) => :answer(missing_page(progress, after))
-    :report(submission) => {
-      if refusal_of(progress, submission) is some(reason) { return :refusal(reason) }
-      report = submission.report
-      if saved == report and report.number >= 1 {
+    :report(Submission { seed, team, pick, report }) => {
+      if refusal_of(progress, seed, team, [pick]) is some(reason) { return :refusal(reason) }
+      if saved == [report] and report.number >= 1 {
         :answer([outcome_line(report)])
       } else {
         :refusal(:out_of_step)

@@ -29,7 +29,7 @@ test "the longest tag, seed, names and numbers leave room for an answer" {
   (verb, rest) = each(requests)
   request = "{verb} {"t".repeat(16)} {codec.hex(progress.audit.list.fingerprint)} {rest}"
   saved = Report { outcome: :missing, number: Int.max_value() }
-  reply = reply_to(progress, request.pad_end(protocol.max_datagram_size), saved)
+  reply = reply_to(progress, request.pad_end(protocol.max_datagram_size), [saved])
   expect reply is some(text) and text.starts_with("OK")
 }
 
