@@ -40,7 +40,12 @@ claim never uses Udp except [net.listen_udp, Udp.receive, Udp.close, handle_data
 
 // A round can't be taken back, so only a server that's listening saves one.
 claim before terms.save(_, _, _) { net.listen_udp returned _ }
-claim never uses saved_state.Database.change except [terms.save, terms.save_report]
+
+claim never uses saved_state.Database.change except [
+  terms.save,
+  terms.save_report,
+  terms.save_tick_off,
+]
 
 // What's served is the audit that has been saved, in the rounds and routes that it was saved with.
 claim before serve(_, progress) {
@@ -60,6 +65,7 @@ claim before serve(_, progress) {
 }
 
 claim never uses terms.save_report except [live.respond_to]
+claim never uses terms.save_tick_off except [live.respond_to]
 claim never uses Live except [live.respond_to]
 
 // Nothing is saved or served from a list that disagrees with a total on the command line.

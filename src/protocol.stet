@@ -12,6 +12,10 @@ pub const max_datagram_size = 1400
 // the answer to a newer request.
 pub type Tag = Text where 1 <= it.size <= 16 and it.bytes.all(b => b.is_letter() or b.is_digit())
 
+// The picks in a PULLED: one to ten numbers, none of them twice.
+pub type NamedPicks = List<Int>
+  where 1 <= it.size <= 10 and every at, pick in it { pick >= 0 and not it[..at].has(pick) }
+
 pub type Question =
   | info
   | pick(number: Int)

@@ -10,6 +10,7 @@ import ./reports { Report, unreported }
 import ./route_hashes { RouteHash }
 import ./sample { SampleSize, Seed }
 import ./teams { TeamCount }
+import ./tick_off { TickOff }
 
 pub data Terms { list: Fingerprint, seed: Seed, team_count: TeamCount }
 
@@ -188,6 +189,29 @@ pub fn save_report(pick: Int, report: Report) -> Report {
 
     state.offer_report(pick, report)
   })
+}
+
+fn State.latest_reports(self, picks: [Int]) -> List<Report> {
+  picks.map(pick => @latest_report(pick))
+}
+
+// Returns the latest report of each named pick, once they've been ticked off.
+fn State.tick_off(edit self, tick_off: TickOff) -> List<Report> {
+  after = tick_off.applied_to(@latest_reports(tick_off.picks))
+  for at, pick in tick_off.picks { _ = @offer_report(pick, after[at]) }
+
+  after
+}
+
+// Saves all of a PULLED's reports in one change. Returns each named pick's latest, once it's on
+// disk.
+pub fn save_tick_off(tick_off: TickOff) -> List<Report> {
+  // One that changes nothing is answered even while the disk is failing.
+  on_disk = database.state().latest_reports(tick_off.picks)
+  if tick_off.applied_to(on_disk) == on_disk { return on_disk }
+
+  // It's worked out again here, since another report may have been saved first.
+  database.change(rules.no_caller(), (state, _) => state.tick_off(tick_off))
 }
 
 // Returns the latest report that's on disk for each pick in a sample of this size.
