@@ -1,11 +1,10 @@
 // The progress that all requests share. It's a copy of what's on disk, and follows each save.
 import ./progress { Progress }
-import ./protocol { Submission }
-import ./replies
+import ./replies { Change }
 import ./reports { Report }
 import ./terms
 
-pub shared port Live = Served { submission_in, record, reply_to }
+pub shared port Live = Served { change_in, record, reply_to }
 
 pub type Served { progress: Progress }
   claim every method { identical(@progress.audit, old @progress.audit) }
@@ -16,10 +15,10 @@ pub fn Served.new(take progress: Progress) -> Served {
   Served { progress }
 }
 
-fn Served.submission_in(self, datagram: [u8]) -> Submission? {
-  claim result == replies.submission_in(@progress, datagram)
+fn Served.change_in(self, datagram: [u8]) -> Change? {
+  claim result == replies.change_in(@progress, datagram)
 
-  replies.submission_in(@progress, datagram)
+  replies.change_in(@progress, datagram)
 }
 
 // This is one call for all of a save's picks, so that no request is answered in between.
@@ -40,44 +39,67 @@ fn Served.reply_to(self, datagram: [u8], saved: [Report]) -> Text? {
   replies.reply_to(@progress, datagram, saved)
 }
 
-// Returns the reply to a datagram, once any report in it has been saved. It's none if nothing
-// should be sent.
-pub fn respond_to(datagram: [u8]) -> Text? {
-  // Only this datagram's report is saved, and only what the store returns is ever shown.
-  claim before Live.submission_in(asked) { asked == datagram }
+// Returns the latest report of each pick that a change names, once it's on disk.
+fn save(change: Change) -> List<Report> {
+  // Only this change is saved, and the result is what the store returned.
   claim before terms.save_report(pick, report) {
-    last Live.submission_in(_) returned some(submission)
-      and pick == submission.pick
-      and report == submission.report
+    change is :report(submission) and pick == submission.pick and report == submission.report
   }
 
+  claim before terms.save_tick_off(saved) { change is :tick_off(asked) and saved == asked }
+  claim if succeeds {
+    match change {
+      :report(_) => last terms.save_report(_, _) returned latest and result == [latest]
+      :tick_off(_) => last terms.save_tick_off(_) returned latest and result == latest
+    }
+  }
+
+  claim fails == (terms.save_report failed _ or terms.save_tick_off failed _)
+
+  match change {
+    :report(submission) => [terms.save_report(submission.pick, submission.report)]
+    :tick_off(tick_off) => terms.save_tick_off(tick_off)
+  }
+}
+
+// Returns the reply to a datagram, once any reports in it have been saved. It's none if nothing
+// should be sent.
+pub fn respond_to(datagram: [u8]) -> Text? {
+  // Only this datagram's reports are saved, and only what the store returns is ever shown.
+  claim before Live.change_in(asked) { asked == datagram }
+  claim before save(saved) {
+    last Live.change_in(_) returned some(change) and saved == change
+  }
+
+  claim never uses terms.save_report except [save]
+  claim never uses terms.save_tick_off except [save]
   claim before Live.record(picks, saved) {
-    last terms.save_report(pick, _) returned latest and picks == [pick] and saved == [latest]
+    last save(change) returned latest and picks == change.picks() and saved == latest
   }
 
   // A report is answered as the store left it, and by then every other request sees it too.
   claim before Live.reply_to(asked, saved) {
     asked == datagram
-      and if Live.submission_in returned none {
+      and if Live.change_in returned none {
         saved.is_empty()
       } else {
-        last terms.save_report(_, _) returned latest and saved == [latest] and Live.record called
+        last save(_) returned latest and saved == latest and Live.record called
       }
   }
 
-  claim if terms.save_report failed _ {
+  claim if save failed _ {
     result is none
   } else {
     last Live.reply_to(_, _) returned reply and result == reply
   }
 
-  submission = Live.submission_in(datagram) else return Live.reply_to(datagram, [])
+  change = Live.change_in(datagram) else return Live.reply_to(datagram, [])
 
   // A save that fails may still have reached the disk, so neither `OK` nor a refusal is sure to be
   // true. The store logs the cause, and the handheld asks again.
-  saved = terms.save_report(submission.pick, submission.report) catch _ { return none }
+  saved = save(change) catch _ { return none }
 
   // This is done for a repeat or a refusal too, in case the earlier save was one of those.
-  Live.record([submission.pick], [saved])
-  Live.reply_to(datagram, [saved])
+  Live.record(change.picks(), saved)
+  Live.reply_to(datagram, saved)
 }

@@ -937,3 +937,80 @@ test "whatever fails, a report that got OK or was shown stands, and is counted o
     expect ask("STATUS") == "OK t1\npulled 0\nmissing 1\nopen 11\nfinished 0"
   })
 }
+
+// Sends a PULLED given as its team and picks.
+fn pulled(words: Str, client: Str = "client") -> Text { ask("PULLED", "{dice} {words}", client) }
+
+test "PULLED reports each named pick once, and leaves the pulled and the missing as they are" {
+  with_server(() => {
+    for words in ["2 11 missing 1", "2 9 missing 1", "2 9 pulled 2"] { _ = report(words) }
+    for _ in 0..2 {
+      expect pulled("2 4 11 6 9") == """
+        OK t1
+        pick 4 pulled 1
+        pick 11 missing 1
+        pick 6 pulled 1
+        pick 9 pulled 2
+        """
+      expect ask("STATUS") == "OK t1\npulled 3\nmissing 1\nopen 8\nfinished 0"
+    }
+  })
+}
+
+test "a late copy of a PULLED doesn't undo the report that reopened a pick" {
+  with_server(() => {
+    _ = pulled("2 6")
+    for words in ["2 6 open 2", "2 8 open 1"] { _ = report(words) }
+    expect pulled("2 6 8 11") == "OK t1\npick 6 open 2\npick 8 open 1\npick 11 pulled 1"
+    expect ask("TODO", "2").starts_with("OK t1\nprogress 1 6\npull 6 South 1 300 72 top 72 keep 2")
+    expect report("2 6 pulled 3") == "OK t1\noutcome pulled 3"
+  })
+}
+
+test "PULLED is given the first refusal that applies to any of its picks, and saves nothing" {
+  with_server(() => {
+    saved = stored_rows()
+    expect ask("PULLED", "1 3 13 13", list: "other") == "ERR t1 bad_request"
+    expect ask("PULLED", "1 3 13", list: "other") == "ERR t1 wrong_list"
+    expect ask("PULLED", "{dice} 2 6", list: "other") == "ERR t1 wrong_list"
+    for rest in ["1 3 13", "{dice}0 2 6", "dice 2 6"] {
+      expect ask("PULLED", rest) == "ERR t1 wrong_seed"
+    }
+
+    for (words, reason) in [
+      ("", "bad_request"),
+      ("two 6", "bad_request"),
+      ("2 6 8 06", "bad_request"),
+      ("2 6 -8", "bad_request"),
+      ("2 6 9223372036854775808", "bad_request"),
+      ("0 0", "no_such_team"),
+      ("3 6", "no_such_team"),
+      ("2 6 2 0", "no_such_pick"),
+      ("2 13 2 6", "no_such_pick"),
+      ("2 6 {Int.max_value()}", "no_such_pick"),
+      ("2 6 2 8", "not_your_pick"),
+      ("1 6", "not_your_pick"),
+    ] {
+      expect pulled(words) == "ERR t1 {reason}"
+    }
+
+    expect stored_rows() == saved and ask("STATUS").contains("open 12")
+  })
+}
+
+test "a PULLED that's smaller than its answer is told to add padding, and saves nothing" {
+  with_server(40, () => {
+    picks = pick_numbers(walk(1).0[..10])
+    request = "PULLED t1 {fingerprint(batches)} {dice} 1 {picks.map(pick => "{pick}").join(" ")}"
+    answer = "OK\tt1\n{picks.map(pick => "pick\t{pick}\tpulled\t1\n").join("")}"
+    for _ in 0..2 {
+      (saved, status) = (stored_rows(), ask("STATUS"))
+      for size in [request.size, answer.size - 1] {
+        expect send("client", request.pad_end(size)) == "ERR\tt1\tneeds_padding\n"
+      }
+
+      expect stored_rows() == saved and ask("STATUS") == status
+      expect send("client", request.pad_end(answer.size)) == answer
+    }
+  })
+}

@@ -25,6 +25,7 @@ pub type Question =
   | team_status(team: Int)
   | missing(after: Int)
   | report(Submission)
+  | pulled(seed: Text, team: Int, picks: NamedPicks)
 
 // A report, with the audit, team and pick that it claims to be for.
 pub data Submission { seed: Text, team: Int, pick: Int, report: Report }
@@ -59,6 +60,7 @@ spec fn is_verb(word: [u8]) -> Bool {
     or word == "REPORT"
     or word == "TODO"
     or word == "MISSING"
+    or word == "PULLED"
 }
 
 // Whether these words are a verb and a tag, and then anything.
@@ -99,6 +101,13 @@ pub spec fn spells(words: [[u8]], request: Request) -> Bool {
           and words[6] == report.outcome.name
           and words[7].parse_digits(10) == report.number
       }
+      :pulled(seed, team, picks) => {
+        words.size == 5 + picks.size
+          and words[0] == "PULLED"
+          and words[3] == seed
+          and words[4].parse_digits(10) == team
+          and every at, pick in picks { words[5 + at].parse_digits(10) == pick }
+      }
     }
 }
 
@@ -119,7 +128,7 @@ pub fn parse(datagram: [u8]) -> Envelope? {
   }
 
   words = (try datagram.utf8()).words().list()
-  ["INFO" | "PICK" | "NEXT" | "STATUS" | "REPORT" | "TODO" | "MISSING", tag, ..] =
+  ["INFO" | "PICK" | "NEXT" | "STATUS" | "REPORT" | "TODO" | "MISSING" | "PULLED", tag, ..] =
     words[..] else return none
   Envelope { tag: try Tag.of(tag), request: parse_request(words) }
 }
@@ -142,10 +151,19 @@ fn parse_request(words: [Str]) -> Request? {
         number: try number.parse_digits(10),
       },
     })
+    ["PULLED", _, _, seed, team, ..] =>
+      :pulled(seed, try team.parse_digits(10), try parse_picks(words[5..]))
     else => return none
   }
 
   Request { list: try parse_fingerprint(words[2]), question }
+}
+
+fn parse_picks(words: [Str]) -> NamedPicks? {
+  var picks = List<Int>()
+  for word in words { picks.push(try word.parse_digits(10)) }
+
+  NamedPicks.of(picks)
 }
 
 fn parse_fingerprint(word: Str) -> Fingerprint? {

@@ -13,14 +13,25 @@ import ./protocol { Line, Refusal, Reply, Request, Submission, Tag }
 import ./reports { Outcome, Report }
 import ./sample
 import ./teams { Pull }
+import ./tick_off { TickOff }
 
-// Returns the report in a datagram, unless it's to be refused whatever its number is.
-pub fn submission_in(progress: Progress, datagram: [u8]) -> Submission? uses nothing {
+// What a datagram asks to have saved.
+pub type Change = report(Submission) | tick_off(TickOff)
+
+pub fn Change.picks(self) -> List<Int> {
+  match self {
+    :report(submission) => [submission.pick]
+    :tick_off(tick_off) => copy tick_off.picks
+  }
+}
+
+// Returns the change in a datagram, unless it's to be refused whatever has been reported so far.
+pub fn change_in(progress: Progress, datagram: [u8]) -> Change? uses nothing {
   claim never panics
   claim terminates
 
   // Only a pick's own team can report on it, and only with this audit's list and seed.
-  claim if result is some(submission) {
+  claim if result is some(:report(submission)) {
     protocol.parse(datagram)?.request is some(request)
       and request.list == progress.audit.list.fingerprint
       and request.question == :report(submission)
@@ -34,16 +45,22 @@ pub fn submission_in(progress: Progress, datagram: [u8]) -> Submission? uses not
           and request.list == progress.audit.list.fingerprint
           and request.question is :report(submission)
           and is_from_its_team(submission, progress.audit) {
-        result == submission
+        result is some(:report(passed)) and passed == submission
       }
     }
   }
 
-  request = try (try protocol.parse(datagram)).request
-  :report(submission) = request.question else return none
+  envelope = try protocol.parse(datagram)
+  request = try envelope.request
   if request.list != progress.audit.list.fingerprint { return none }
-  refusal = refusal_of(progress, submission.seed, submission.team, [submission.pick])
-  if refusal is none { submission } else { none }
+  match request.question {
+    :report(submission)
+      if refusal_of(progress, submission.seed, submission.team, [submission.pick]) is none =>
+        :report(submission)
+    :pulled(seed, team, picks) if refusal_of(progress, seed, team, picks) is none =>
+      :tick_off(TickOff { picks, tag: envelope.tag, request_size: datagram.size })
+    else => none
+  }
 }
 
 spec fn is_from_its_team(submission: Submission, audit: Audit) -> Bool {
@@ -69,7 +86,7 @@ fn refusal_of(progress: Progress, seed: Str, team: Int, picks: [Int]) -> Refusal
   none
 }
 
-// Returns none if nothing should be sent. If the datagram has a submission, `saved` is the latest
+// Returns none if nothing should be sent. If the datagram has a change, `saved` is the latest
 // report of each pick that it names, as that save left it. `progress` may have newer ones by now.
 pub fn reply_to(progress: Progress, datagram: [u8], saved: [Report] = []) -> Text? uses nothing {
   spec audit = progress.audit
@@ -208,6 +225,16 @@ fn answer(progress: Progress, request: Request, saved: [Report]) -> Reply {
         :answer([outcome_line(report)])
       } else {
         :refusal(:out_of_step)
+      }
+    }
+    :pulled(seed, team, picks) => {
+      if refusal_of(progress, seed, team, picks) is some(reason) { return :refusal(reason) }
+
+      // The save leaves a pick with no report only if this answer wouldn't have fitted.
+      if saved.size == picks.size and not saved.has(reports.unreported) {
+        :answer(tick_off.answer_lines(picks, saved))
+      } else {
+        :refusal(:needs_padding)
       }
     }
   }

@@ -22,14 +22,16 @@ const requests: List<(Text, Text)> = [
   ("STATUS", "1"),
   ("MISSING", "0"),
   ("REPORT", "{"9".repeat(100)} 1 30 missing {Int.max_value()}"),
+  ("PULLED", "{"9".repeat(100)} 1 21 22 23 24 25 26 27 28 29 30"),
 ]
 
 test "the longest tag, seed, names and numbers leave room for an answer" {
   progress = audit_with_long_names()
   (verb, rest) = each(requests)
   request = "{verb} {"t".repeat(16)} {codec.hex(progress.audit.list.fingerprint)} {rest}"
-  saved = Report { outcome: :missing, number: Int.max_value() }
-  reply = reply_to(progress, request.pad_end(protocol.max_datagram_size), [saved])
+  longest = Report { outcome: :missing, number: Int.max_value() }
+  saved = List.filled(if verb == "PULLED" { 10 } else { 1 }, longest)
+  reply = reply_to(progress, request.pad_end(protocol.max_datagram_size), saved)
   expect reply is some(text) and text.starts_with("OK")
 }
 
@@ -48,7 +50,7 @@ test "a fingerprint that's wrong in just one byte is refused" {
     other[at] ^= 1
     request = "{verb} t1 {codec.hex(other)} {rest}".pad_end(protocol.max_datagram_size)
     expect reply_to(progress, request) == "ERR\tt1\twrong_list\n"
-    expect submission_in(progress, request) is none
+    expect change_in(progress, request) is none
   }
 }
 
