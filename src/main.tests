@@ -831,6 +831,68 @@ test "two teams work through the example, with mistakes, a crash and a second ro
     expect told("MISSING 0") == "missing 3 North 2 64 1 / missing 11 South 1 220 2"
     expect told("REPORT S 2 11 pulled 2") == "outcome pulled 2"
     expect told("MISSING 0") == "missing 3 North 2 64 1"
+
+    tick_off_the_example()
+  })
+}
+
+// This goes on from the test above, where only team 2's picks 20, 16, 19, 15 and 18 are left open.
+fn tick_off_the_example() {
+  // Refusals change nothing.
+  for (request, reason) in [
+    ("PULLED S 2", "bad_request"),
+    ("PULLED S 2 20 20", "bad_request"),
+    ("PULLED S 2 20 x", "bad_request"),
+    ("PULLED S 2 20 16 19 15 18 6 8 11 1 9 4", "bad_request"),
+    ("PULLED 0S 2 20", "wrong_seed"),
+    ("PULLED S 3 21", "no_such_team"),
+    ("PULLED S 2 20 3", "not_your_pick"),
+    ("PULLED S 2 20 3 21", "no_such_pick"),
+  ] {
+    expect told(request) == reason
+  }
+
+  expect ask("PULLED", "0{dice} 2 20", list: "other") == "ERR t1 wrong_list"
+  expect told("PICK 20").ends_with("outcome open 0")
+  expect told("STATUS") == "pulled 14 / missing 1 / open 5 / finished 1"
+
+  // A box is ticked off, and the request is sent again.
+  for _ in 0..2 {
+    expect told("PULLED S 2 19 20 16") == "pick 19 pulled 1 / pick 20 pulled 1 / pick 16 pulled 1"
+  }
+
+  expect told("TODO 2")
+    == "progress 9 11 / pull 15 West 1 200 90 top 90 keep 0"
+      + " / pull 18 West 1 200 140 bottom 61 close 0"
+
+  // That counts as each pick's first report.
+  expect told("REPORT S 2 20 pulled 1") == "outcome pulled 1"
+  expect told("REPORT S 2 16 missing 1") == "out_of_step"
+  expect told("REPORT S 2 16 missing 2") == "outcome missing 2"
+
+  // What's missing or pulled is left alone. The server is killed, and started with a larger sample.
+  expect told("PULLED S 2 16 6 15 18")
+    == "pick 16 missing 2 / pick 6 pulled 3 / pick 15 pulled 1 / pick 18 pulled 1"
+  kill()
+  expect outcomes_printed_by(arguments(40)) == "pulled 18, missing 2, open 20"
+  expect told("MISSING 0") == "missing 3 North 2 64 1 / missing 16 South 1 51 2"
+
+  // Ten picks finish team 2's third round.
+  page = "34 31 33 24 30 25 36 28 29 21"
+  expect told("PULLED S 2 {page}") == page.words().map(pick => "pick {pick} pulled 1").join(" / ")
+  expect told("TODO 2") == "progress 21 21"
+  expect told("STATUS 2") == "pulled 20 / missing 1 / open 0 / finished 3"
+  expect told("STATUS") == "pulled 28 / missing 2 / open 10 / finished 2"
+}
+
+// The folder that the last build without PULLED wrote, for the example's reports up to that point.
+const data_before_pulled = embed "../test/data_before_pulled/"
+
+test "a folder from before PULLED opens with its reports" {
+  with_list(example, () => {
+    for (name, bytes) in data_before_pulled { write_file("data/{name}", bytes) }
+    expect outcomes_printed_by(arguments(20)) == "pulled 14, missing 1, open 5"
+    tick_off_the_example()
   })
 }
 

@@ -1,0 +1,2 @@
+
+880459204 2527 19 3 1805
