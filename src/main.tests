@@ -1076,3 +1076,95 @@ test "a PULLED that's smaller than its answer is told to add padding, and saves 
     }
   })
 }
+
+// How each of these picks stands, as in "pulled 1".
+fn outcomes_of(picks: [Int]) -> List<Text> {
+  picks.map(pick => ask("PICK", "{pick}").cut_text("outcome ").1 else panic("PICK was refused"))
+}
+
+test "of pages and a report that overlap, each pick gets one first report, and all are told it" {
+  with_server(() => {
+    (first, missing, second) = simulate(
+      only: [],
+      () => tasks.all(
+        () => pulled("2 6 8 11", "first"),
+        () => report("2 8 missing 1", "missing"),
+        () => pulled("2 11 8 1", "second"),
+      ),
+    )
+    expect missing == "OK t1\noutcome missing 1" or missing == "ERR t1 out_of_step"
+    kept = if missing.starts_with("OK") { "missing 1" } else { "pulled 1" }
+    expect first == "OK t1\npick 6 pulled 1\npick 8 {kept}\npick 11 pulled 1"
+    expect second == "OK t1\npick 11 pulled 1\npick 8 {kept}\npick 1 pulled 1"
+    expect outcomes_of([6, 8, 11, 1, 9]) == ["pulled 1", kept, "pulled 1", "pulled 1", "open 0"]
+  })
+}
+
+test "a PULLED saves nothing if a report that's saved just before it leaves its answer no room" {
+  with_server(40, () => {
+    picks = pick_numbers(walk(1).0[..10])
+    request = "PULLED t1 {fingerprint(batches)} {dice} 1 {picks.map(pick => "{pick}").join(" ")}"
+    all_pulled = "OK\tt1\n{picks.map(pick => "pick\t{pick}\tpulled\t1\n").join("")}"
+
+    // The report is still being saved when the PULLED comes, and makes its answer a byte longer.
+    set_disk_fault(:slow(20s))
+    expect report("1 {picks[0]} missing 1", "handheld") == ""
+    expect send("client", request.pad_end(all_pulled.size)) == ""
+    set_disk_fault(:ok)
+    wait(1m)
+    expect send("client", "") == "ERR\tt1\tneeds_padding\n"
+
+    restart(arguments(40))
+    expect ask("STATUS") == "OK t1\npulled 0\nmissing 1\nopen 39\nfinished 0"
+  })
+}
+
+test "while a PULLED is being saved, a repeat isn't answered, and other requests don't show it" {
+  with_server(() => {
+    before = outcomes_shown()
+    set_disk_fault(:slow(20s))
+    for _ in 0..2 { expect pulled("2 6 8", "handheld") == "" }
+    expect outcomes_shown() == before
+
+    set_disk_fault(:ok)
+    wait(1m)
+    expect outcomes_of([6, 8]) == ["pulled 1", "pulled 1"]
+  })
+}
+
+test "a PULLED that can't be saved gets no reply and isn't shown, until it's sent again" {
+  with_server(() => {
+    _ = pulled("2 8 1")
+    before = outcomes_shown()
+    set_disk_fault(each(:full, :error))
+    expect pulled("2 6 8 11") == ""
+    expect outcomes_shown() == before
+    expect pulled("2 8 1") == "OK t1\npick 8 pulled 1\npick 1 pulled 1"
+
+    set_disk_fault(:ok)
+    wait(1m)
+    expect pulled("2 6 8 11") == "OK t1\npick 6 pulled 1\npick 8 pulled 1\npick 11 pulled 1"
+    expect ask("STATUS") == "OK t1\npulled 4\nmissing 0\nopen 8\nfinished 0"
+  })
+}
+
+test "whatever fails, a PULLED is saved whole or not at all, and stands if it got OK or was shown" {
+  with_server(() => {
+    _ = report("2 8 missing 1")
+    answer = "OK t1\npick 6 pulled 1\npick 8 missing 1\npick 11 pulled 1\npick 1 pulled 1"
+    whole = "OK t1\npulled 3\nmissing 1\nopen 8\nfinished 0"
+    nothing = "OK t1\npulled 0\nmissing 1\nopen 11\nfinished 0"
+    (reply, shown) = simulate(() => (pulled("2 6 8 11 1"), ask("STATUS")))
+    shown_after = ask("STATUS")
+    expect reply == answer or reply == ""
+    expect [whole, nothing, ""].has(shown) and [whole, nothing].has(shown_after)
+
+    power_loss()
+    start([])
+    saved = ask("STATUS")
+    expect saved == whole
+      or (saved == nothing and reply == "" and shown != whole and shown_after != whole)
+
+    expect pulled("2 6 8 11 1") == answer and ask("STATUS") == whole
+  })
+}
