@@ -101,6 +101,15 @@ class Audit:
                 if answered := waiting.pop(int(reply.split()[1]), None):
                     assert reply == answered[1], reply
 
+    def tick_off(self, team, route):
+        """Sends a PULLED for every ten pulls, a few at a time. Returns all of the answers' lines."""
+        def send(at):
+            picks = " ".join(pull[1] for pull in route[at : at + 10])
+            return self.ask("PULLED", f"{SEED} {team} {picks}")
+
+        with ThreadPoolExecutor(4) as pool:
+            return [line for lines in pool.map(send, range(0, len(route), 10)) for line in lines]
+
     def check_round(self, routes, picks, earlier):
         numbers = sorted(int(pull[1]) for route in routes for pull in route)
         assert numbers == list(range(earlier + 1, len(picks) + 1))
@@ -143,6 +152,12 @@ def longest_pages():
         assert audit.ask("TODO", 1000) == [["progress", str(len(route)), str(len(route))]]
         lowest = sorted(route, key=lambda pull: int(pull[1]))[:10]
         assert audit.ask("MISSING", 0) == [["missing", *pull[1:4], pull[5], "1000"] for pull in lowest]
+
+        assert audit.tick_off(1000, route) == [["pick", pull[1], "missing", "1"] for pull in route]
+        route = first[-2] + second[-2]
+        assert audit.tick_off(999, route) == [["pick", pull[1], "pulled", "1"] for pull in route]
+        assert audit.ask("TODO", 999) == [["progress", str(len(route)), str(len(route))]]
+        assert audit.ask("STATUS", "")[0] == ["pulled", str(len(route))]
 
 
 def full_count():
