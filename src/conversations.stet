@@ -18,6 +18,7 @@ spec fn Exchange.is_with(self, audit: Audit) -> Bool {
     and @datagram.size == protocol.max_datagram_size
     and @request.list == audit.list.fingerprint
     and identical(@progress.audit, audit)
+    and @saved.size <= Size.max_items()  // This is true of any list that the server can hold.
     and reply_to(@progress, @datagram, @saved) is some(text)
     and @reply == text
 }

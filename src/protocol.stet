@@ -102,13 +102,17 @@ pub spec fn spells(words: [[u8]], request: Request) -> Bool {
           and words[7].parse_digits(10) == report.number
       }
       :pulled(seed, team, picks) => {
-        words.size == 5 + picks.size
+        words.size >= 5
           and words[0] == "PULLED"
           and words[3] == seed
           and words[4].parse_digits(10) == team
-          and every at, pick in picks { words[5 + at].parse_digits(10) == pick }
+          and spells_picks(words[5..], picks)
       }
     }
+}
+
+spec fn spells_picks(words: [[u8]], picks: [Int]) -> Bool {
+  words.size == picks.size and every at, pick in picks { words[at].parse_digits(10) == pick }
 }
 
 // Whether a datagram is a well-formed request.
@@ -160,8 +164,14 @@ fn parse_request(words: [Str]) -> Request? {
 }
 
 fn parse_picks(words: [Str]) -> NamedPicks? {
+  claim every picks: NamedPicks { (result == picks) == spells_picks(words, picks) }
+
   var picks = List<Int>()
-  for word in words { picks.push(try word.parse_digits(10)) }
+  for at, word in words {
+    invariant spells_picks(words[..at], picks)
+
+    picks.push(try word.parse_digits(10))
+  }
 
   NamedPicks.of(picks)
 }
