@@ -119,3 +119,28 @@ pub proof fn todo_lists_only_open_picks(audit: Audit, team: Int, step: Exchange)
   open = open_pulls(route, step.progress.latest)
   prove every at, line in told[2..] { shows_open_pull(line, step.progress, open, at) }
 }
+
+// A PULLED that's passed on to the store is either saved whole and answered with what was saved, or
+// is told to add padding and changes nothing. `before` is its picks' reports as the save finds
+// them.
+pub proof fn pulled_is_answered_as_saved(
+  progress: Progress,
+  datagram: [u8],
+  asked: TickOff,
+  before: [Report],
+) {
+  require datagram.size <= protocol.max_datagram_size and before.size == asked.picks.size
+  require change_in(progress, datagram) is some(:tick_off(passed)) and passed == asked
+
+  after = asked.applied_to(before)
+  claim reply_to(progress, datagram, after) is some(reply)
+    and if reply == "ERR\t" + asked.tag + "\tneeds_padding\n" {
+      after == before and datagram.size < protocol.max_datagram_size
+    } else {
+      told = protocol.lines_in(reply)
+      told.size >= 1
+        and told[0] == ["OK", asked.tag]
+        and tick_off.shows_reports(told[1..], asked.picks, after)
+        and tick_off.is_ticked_off(before, after)
+    }
+}

@@ -24,8 +24,9 @@ fn Served.change_in(self, datagram: [u8]) -> Change? {
 // This is one call for all of a save's picks, so that no request is answered in between.
 fn Served.record(edit self, picks: [Int], saved: [Report]) {
   require picks.size == saved.size
-  claim before Progress.record(_, recorded_pick, recorded) {
-    any at, pick in picks { recorded_pick == pick and recorded == saved[at] }
+  claim before Progress.record(_, pick, report) {
+    at = Progress.record.calls.size
+    picks.get(at) == pick and saved.get(at) == report
   }
 
   claim Progress.record.calls.size == picks.size

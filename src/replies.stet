@@ -19,6 +19,9 @@ import ./tick_off { TickOff }
 pub type Change = report(Submission) | tick_off(TickOff)
 
 pub fn Change.picks(self) -> List<Int> {
+  claim if self is :report(submission) { result == [submission.pick] }
+  claim if self is :tick_off(tick_off) { result == tick_off.picks }
+
   match self {
     :report(submission) => [submission.pick]
     :tick_off(tick_off) => copy tick_off.picks
@@ -38,6 +41,15 @@ pub fn change_in(progress: Progress, datagram: [u8]) -> Change? uses nothing {
       and is_from_its_team(submission, progress.audit)
   }
 
+  claim if result is some(:tick_off(asked)) {
+    protocol.parse(datagram) is some(envelope)
+      and envelope.request is some(request)
+      and request.list == progress.audit.list.fingerprint
+      and request.question is :pulled(seed, team, picks)
+      and may_report(progress.audit, seed, team, picks)
+      and asked == TickOff { picks, tag: envelope.tag, request_size: datagram.size }
+  }
+
   // Every such report is passed on.
   claim every tag: Tag {
     every request: Request {
@@ -46,6 +58,17 @@ pub fn change_in(progress: Progress, datagram: [u8]) -> Change? uses nothing {
           and request.question is :report(submission)
           and is_from_its_team(submission, progress.audit) {
         result is some(:report(passed)) and passed == submission
+      }
+    }
+  }
+
+  claim every tag: Tag {
+    every request: Request {
+      if protocol.carries(datagram, tag, request)
+          and request.list == progress.audit.list.fingerprint
+          and request.question is :pulled(seed, team, picks)
+          and may_report(progress.audit, seed, team, picks) {
+        result is some(:tick_off(_))
       }
     }
   }
@@ -112,7 +135,8 @@ pub fn reply_to(progress: Progress, datagram: [u8], saved: [Report] = []) -> Tex
     codec.hex_decoded(datagram.word_list()[2]) is some(list) and list == audit.list.fingerprint[..]
   }
 
-  // A request that's fully padded gets its whole answer, and never `needs_padding`.
+  // A request that's fully padded gets its whole answer, and never `needs_padding`. For PULLED,
+  // that also takes `pulled_is_answered_as_saved`.
   claim every tag: Tag {
     every request: Request {
       if protocol.carries(datagram, tag, request) and datagram.size >= protocol.max_datagram_size {
@@ -202,6 +226,16 @@ fn answer(progress: Progress, request: Request, saved: [Report]) -> Reply {
       result is :refusal(_)
     }
   }
+
+  // A PULLED gets `OK` only if it's from its picks' team, and shows what the save left.
+  claim if request.list == audit.list.fingerprint
+      and request.question is :pulled(seed, team, picks) {
+    if result is :answer(lines) {
+      may_report(audit, seed, team, picks) and tick_off.shows_reports(lines, picks, saved)
+    }
+  }
+
+  claim if result is :refusal(:needs_padding) { request.question is :pulled(_, _, _) }
 
   if request.list != progress.audit.list.fingerprint { return :refusal(:wrong_list) }
   match request.question {
