@@ -167,11 +167,7 @@ fn parse_picks(words: [Str]) -> NamedPicks? {
   claim every picks: NamedPicks { (result == picks) == spells_picks(words, picks) }
 
   var picks = List<Int>()
-  for at, word in words {
-    invariant spells_picks(words[..at], picks)
-
-    picks.push(try word.parse_digits(10))
-  }
+  for word in words { picks.push(try word.parse_digits(10)) }
 
   NamedPicks.of(picks)
 }
