@@ -53,6 +53,14 @@ sheets as ballots, in this round and in later ones.
 `STATUS` says which rounds are finished, and `MISSING` lists the ballots that can't be found. A
 missing ballot stays in the sample, and nothing is drawn in its place.
 
+**To tick off a page at once,** a team reports anything that's missing, waits for that `OK`, and then
+names the page's picks:
+
+    ask PULLED t4 "$list" 3546311556112163624615351222 2 6 8 11 1 9 4
+
+**Anyone who can reach the port can report for any team.** Handhelds don't sign in, even to report,
+and the list and the seed are public. So run the server only on a network that you trust.
+
 **To enlarge the sample,** stop the server and start it with a larger `--sample`. That adds a
 *round*, whose picks go at the end of each team's route, and handhelds go on from where they were.
 The earlier picks keep their outcomes, and needn't be finished first.
@@ -89,8 +97,8 @@ memory. Its requests take about as long as a small audit's, however many picks h
 
 ## The protocol
 A request is one datagram of words, **padded with spaces to 1,400 bytes**. A reply is one datagram of
-lines, whose fields are separated by tabs. Only `REPORT` changes anything, and a repeat of one
-doesn't, so if no reply comes, send the request again.
+lines, whose fields are separated by tabs. Only `REPORT` and `PULLED` change anything, and a repeat of
+one doesn't, so if no reply comes, send the request again.
 
 | Request | Lines after `OK tag` |
 |-|-|
@@ -98,6 +106,7 @@ doesn't, so if no reply comes, send the request again.
 | `NEXT tag list team bookmark` | `progress done total`, up to ten `pull` lines, and `next bookmark` |
 | `PICK tag list number` | `pick`, `draw`, `input`, `sha256`, `ballots`, `ballot`, `box`, `batch`, `before`, `size`, `position`, `count end n`, `round`, `team` and `outcome outcome reports` |
 | `REPORT tag list seed team pick outcome number` | `outcome outcome number` |
+| `PULLED tag list seed team pick ...` | `pick number outcome reports` for each pick, in the order named |
 | `TODO tag list team` | `progress done total`, and up to eight `pull` lines |
 | `STATUS tag list`, `STATUS tag list team` | `pulled`, `missing`, `open` and `finished`, of all the picks or of that team's |
 | `MISSING tag list after` | `missing pick box batch position team`, for the first ten missing picks numbered above `after` |
@@ -112,6 +121,12 @@ doesn't, so if no reply comes, send the request again.
 - `outcome` is `open`, `pulled` or `missing`. A report may give any of them, so a mistake can be taken
   back. Its `number` counts that pick's reports, from 1. It's saved if that's one more than the pick's
   reports so far, and a repeat of the latest gets the same answer. `OK` means that it's on disk.
+- `PULLED` names one to ten different picks, in any order, from any of the team's boxes and rounds.
+  Each that has had no report becomes `pulled 1`, just as if `REPORT` had sent that, and the others
+  are left as they are. The answer shows how they all now stand, and `OK` means that's on disk. It's
+  saved whole or not at all. If a refusal applies to any of its picks, none of them changes.
+- **`PULLED` leaves a reopened pick open,** since it may be a late copy from before that pick was
+  reopened. Its line then says so, as in `pick 6 open 2`, and the team reports it with `REPORT`.
 - `TODO` gives a team's first open picks, in its route's order, and `done` counts those that aren't
   open. Each `pull` line ends with one more field, the pick's reports so far, and says `close` if no
   later open pick is from that box in that round. `NEXT` takes no notice of reports.
@@ -121,7 +136,7 @@ A refusal is `ERR tag reason`, with the first of these that applies:
 
 | Reason | Meaning |
 |-|-|
-| `bad_request` | The words after the tag are malformed |
+| `bad_request` | The words after the tag are malformed, or a `PULLED` names no picks, over ten, or one twice |
 | `wrong_list` | The request is based on a different batch list |
 | `wrong_seed` | The report's seed isn't exactly this audit's |
 | `no_such_team`, `no_such_pick` | The number is out of range |
@@ -131,7 +146,8 @@ A refusal is `ERR tag reason`, with the first of these that applies:
 | `needs_padding` | The reply would be larger than the request |
 
 A datagram gets no reply if it doesn't begin with a verb and a tag, isn't UTF-8, is over 1,400 bytes,
-or is too small even for a refusal. Nor does a report that can't be saved, and the log says why.
+or is too small even for a refusal. Nor does a `REPORT` or `PULLED` that can't be saved, and the log
+says why.
 
 ## How picks are made
 1. Ballots are numbered from 1, through the list's rows in order, and from the top of each stack.
@@ -179,6 +195,12 @@ or is too small even for a refusal. Nor does a report that can't be saved, and t
   also checks this at each save.
 - A report gets `OK` only if the store has returned it as that pick's latest. The outcomes that are
   served begin as the saved ones, and change only to a later report that the store has returned.
+- A `PULLED` never changes a pick that it doesn't name, one that's missing, or any other that has a
+  report. It makes at most one change to the store, and only with this audit's list and seed, and the
+  team that has all of its picks.
+- Such a `PULLED`, unless its save fails, makes each named pick that has no report `pulled 1`, and is
+  answered with its picks as they were saved. The one exception is `needs_padding`, and then it has
+  changed nothing.
 - `TODO` gives a team's first open picks, in its route's order, with `close` and the page's end as
   described. It never lists a pick that's pulled or missing, and is empty only if the team has no
   open pick. `STATUS`, `MISSING` and `PICK` are worked out from the same reports, as described.
@@ -219,13 +241,16 @@ or is too small even for a refusal. Nor does a report that can't be saved, and t
 - Which team gets a box (step 4), how evenly that shares the work, and the order of pulls within a
   box. src/teams.tests compares these with a plain version.
 - The exit codes and messages of a refused start, that it leaves the saved audit as it was, and that
-  a folder from before the hashes or reports opens. test/other_builds.py tries builds with real edits.
+  a folder from before the hashes, reports or `PULLED` opens. test/other_builds.py tries builds with
+  real edits.
 - Getting the same routes and reports back after a restart, a crash or a power failure, and refusing
   to start on a full disk or damaged data. After a crash, data that's cut short in its last save is
   taken for a save that never finished, so the server logs that and starts without it.
-- Which reason a report is refused for, other than `wrong_list`, and that a refused one saves nothing.
+- That a crash or a failing disk leaves all of a `PULLED` or none of it, which is the store's job.
+- Which reason a `REPORT` or `PULLED` is refused for, other than `wrong_list`, and that a refused
+  `REPORT` saves nothing.
 - `INFO`'s numbers, the totals and outcomes that are printed, and the replies to requests that are
-  malformed or not padded.
+  malformed, or that aren't padded and aren't `PULLED`.
 
 test/largest.py compares the pages for a million picks with a separate implementation in Python.
 slow/all_reported.py reports a million picks, and times the requests. The gate doesn't run it.
