@@ -250,7 +250,7 @@ says why.
 - Which reason a `REPORT` or `PULLED` is refused for, other than `wrong_list`, and that a refused
   `REPORT` saves nothing.
 - `INFO`'s numbers, the totals and outcomes that are printed, and the replies to requests that are
-  malformed, or that aren't padded and aren't `PULLED`.
+  malformed or not padded, apart from what's said of `PULLED` above.
 
 test/largest.py compares the pages for a million picks with a separate implementation in Python.
 slow/all_reported.py reports a million picks, and times the requests. The gate doesn't run it.

@@ -72,6 +72,7 @@ pub fn respond_to(datagram: [u8]) -> Text? {
     last Live.change_in(_) returned some(change) and saved == change
   }
 
+  claim terms.save_tick_off.calls.size <= 1
   claim never uses terms.save_report except [save]
   claim never uses terms.save_tick_off except [save]
   claim before Live.record(picks, saved) {
