@@ -164,13 +164,14 @@ says why.
 
 ## What's proved
 **Picks and routes**
-- The picks follow from the seed and the number of ballots as steps 2 and 3 say, and no ballot is
-  picked twice. They're the same however the sample was enlarged.
+- The picks follow from the seed and the number of ballots, as steps 2 and 3 above say, and no
+  ballot is picked twice. They're the same however the sample was enlarged.
 - A new round keeps every earlier pick's number, its team and its place in that team's route.
 - Each pick is in exactly one team's route, once, in the round that added it.
 - The batch, position and count in a route lead to the ballot that was drawn, and no count goes past
-  the middle of its stack. No two boxes have the same name, and nor do two batches in a box.
-  Which spellings count as the same name (see NOTES.md) is only tested.
+  the middle of its stack.
+- No two boxes have the same name, and nor do two batches in a box. Which spellings count as the
+  same name (see NOTES.md) is only tested, and some that look alike are missed (see REVIEWS.md).
 - A box is in only one team's route, which doesn't leave it and come back within a round.
 
 **Requests and replies,** from the bytes of one to the bytes of the other
@@ -182,25 +183,25 @@ says why.
 - `PICK` answers for every pick in the sample, with its true draw, hash, ballot and round. It names
   the same box, batch, position, count and team as `NEXT` does.
 - A bookmark is accepted only if it's the one that this audit gives that team for that many pulls,
-  and it stands for the same pulls after the sample is enlarged. Its check hashes a different text
-  if the list, the seed, the number of teams, the team, the count or a round up to its own differs.
+  and it stands for the same pulls after the sample is enlarged. It includes a hash of the list, the
+  seed, the number of teams, the team, the count of pulls and each round's size up to its own.
 - A padded request never gets `needs_padding`, and no name can split a line or a field.
-- No datagram can make the working out of its reply panic or hang. The server sends nothing over UDP
-  but those replies, at most one for each, to the sender. None is larger than its request.
+- No datagram can cause a panic or a hang while it's read or its reply is written. The code that
+  saves its reports is only tested for that.
+- The server sends nothing over UDP but replies: at most one for each request, to its sender, and
+  never larger than that request.
 
 **Reports**
-- A report is saved only if it has this audit's list and seed, and names the team that has its pick.
-  A start leaves the saved reports as they are.
+- A `REPORT` or `PULLED` is saved only if it has this audit's list and seed, and names the team that
+  has all of its picks. A start leaves the saved reports as they are.
 - A saved report is never removed, and is replaced only by the one with the next number. The store
   also checks this at each save.
-- A report gets `OK` only if the store has returned it as that pick's latest. The outcomes that are
-  served begin as the saved ones, and change only to a later report that the store has returned.
-- A `PULLED` never changes a pick that it doesn't name, one that's missing, or any other that has a
-  report. It makes at most one change to the store, and only with this audit's list and seed, and the
-  team that has all of its picks.
-- Such a `PULLED`, unless its save fails, makes each named pick that has no report `pulled 1`, and is
-  answered with its picks as they were saved. The one exception is `needs_padding`, and then it has
-  changed nothing.
+- A `REPORT` gets `OK` only once it's saved as its pick's latest. Replies show only saved reports,
+  and a pick's outcome never goes back to an earlier report while the server runs.
+- A `PULLED`'s save makes each named pick that has no report `pulled 1`, and the answer shows the
+  picks as they were saved. If the answer is `needs_padding` instead, that save changes nothing.
+- That save never changes a pick that isn't named, one that's missing, or any other that has a
+  report. That a `PULLED` makes no other save is only tested.
 - `TODO` gives a team's first open picks, in its route's order, with `close` and the page's end as
   described. It never lists a pick that's pulled or missing, and is empty only if the team has no
   open pick. `STATUS`, `MISSING` and `PICK` are worked out from the same reports, as described.
@@ -209,44 +210,46 @@ says why.
 **Starting**
 - The check of the totals refuses exactly those lists that disagree with `--ballots` or `--boxes`.
   Nothing is saved or served from such a list.
-- The check of the terms refuses exactly those that change the seed, list or number of teams, or
-  shrink the sample.
+- An audit's *terms* are its seed, list and number of teams. The check of the terms refuses exactly
+  those starts that change one of them, or shrink the sample.
 - The check of the routes refuses exactly when a round's hash isn't the saved one, and finds the
-  first such round. An audit is served only once its own hashes have passed and been saved.
-- A round's hash is the SHA-256 of a text that differs if any of the round's pulls has another team,
-  place in the route, pick, box, batch, batch size, position, end or count.
+  first such round. The hash covers each of the round's pulls: its team, place in the route, pick,
+  box, batch, batch size, position, end and count.
+- An audit is served only once its own terms and routes have passed those checks. That the checks
+  are made against the data folder, and that what passed is then saved there, is only tested.
 - No save changes the terms, an earlier round or its hash, or adds a round with no picks or no hash.
   The store also checks this at each save.
-- No round is saved until the port is open, or if it has more picks than the list has ballots. The
-  audit that's served has the terms that were saved. That it has the saved rounds is checked at every
-  start.
+- No round is saved until the port is open, or if it has more picks than the list has ballots.
 
 **Where the proofs stop**
-- They assume that the store works as its authors say, and they take the command line, the file and
-  each datagram as the libraries hand them over.
-- They start from the list as it was read. That it has the CSV's rows, in order, and that stray
-  quotes can't hide one, is only tested.
-- A bookmark's check is 32 bits of a hash of public facts. So a wrong bookmark passes about one time
-  in four billion, and anyone can make a right one.
-- Requests share one copy of the reports in memory. Each step from a datagram to the disk, that copy
-  and the reply is proved. What requests that overlap are told, taken together, is only tested.
-- The claim about following pages is about one run of the server. A walk that spans a restart also
-  relies on the routes' hashes, and on no two texts having the same SHA-256.
-- Each build checks itself, and checks its routes and not its replies. One that left out the check,
-  or whose pages didn't follow its routes, could still start. So install only builds that pass
-  `stet prove`.
+- They assume that the *store*, the library that keeps the data folder, works as its authors say.
+  They take the command line, the file and each datagram as the libraries hand them over.
+- They start from the list as it was read. That it has the CSV's rows, in order, is only tested.
+  **Stray quotes, such as ditto marks, can still hide a row** (see REVIEWS.md), so give `--ballots`.
+- They follow one request at a time, from its datagram to the disk and the reply. That requests
+  which overlap get answers that agree is only tested.
 - They don't say that a reply arrives, or that drawing the sample ever finishes.
+- What's proved of routes and pages holds within one run of the server. Across a restart, it also
+  relies on the saved hashes, and on no two texts having the same SHA-256.
+- A bookmark's hash has 32 bits, and is of public facts. So a wrong bookmark passes about one time
+  in four billion, and anyone can make a right one.
+- Each build checks its own routes, and nothing else checks it. One that left out the check, or whose
+  pages didn't follow its routes, could still start. So install only builds that pass both
+  `stet prove` and `stet test --scripts`.
 
 **Only tested**
-- Which team gets a box (step 4), how evenly that shares the work, and the order of pulls within a
-  box. src/teams.tests compares these with a plain version.
+- That the audit uses the seed and number of teams on the command line, and that the limits are the
+  ones given here, such as ten picks in a `PULLED`.
+- Which team gets a box, how evenly that shares the work, and the order of pulls within a box.
+  src/teams.tests compares these with a plain version.
 - The exit codes and messages of a refused start, that it leaves the saved audit as it was, and that
   a folder from before the hashes, reports or `PULLED` opens. test/other_builds.py tries builds with
   real edits.
 - Getting the same routes and reports back after a restart, a crash or a power failure, and refusing
-  to start on a full disk or damaged data. After a crash, data that's cut short in its last save is
-  taken for a save that never finished, so the server logs that and starts without it.
-- That a crash or a failing disk leaves all of a `PULLED` or none of it, which is the store's job.
+  to start on a full disk or damaged data. But after a crash, a data file that has been cut short can
+  pass for an unfinished save. The server then starts without any of the saves after the cut, and
+  its log doesn't say how many were lost.
+- That a crash or a failing disk leaves all of a `PULLED` or none of it.
 - Which reason a `REPORT` or `PULLED` is refused for, other than `wrong_list`, and that a refused
   `REPORT` saves nothing.
 - `INFO`'s numbers, the totals and outcomes that are printed, and the replies to requests that are
