@@ -71,3 +71,54 @@ Each of these is a gap that README.md or NOTES.md names, and each was tried.
 - About 50 other odd lists, bad options, a list on standard input, and README.md's `NEXT` and `PULLED`.
 - A million picks, all ticked off, and then a kill. A start took 8 to 9 s and under 500 MB. The
   longest list, of 1,480,000 boxes, took about 560 MB.
+
+## 2027-01-09, again, of e853406
+This looked where the review above didn't. The code is the same, so its two bugs are still open. One
+more was found, a minor one. Starts have the same options as above, and requests leave out the tag
+and the list.
+
+### Bug
+**3. A list is refused if two of the columns that should be ignored have the same heading,** as when
+two people initial each batch:
+
+    box,batch,ballots,initials,initials
+    North,1,200,AB,CD
+
+- Right: start with 1 box and 200 ballots. README.md says that other columns are ignored, and this
+  isn't among the refusals in NOTES.md. Renaming a column gives a published list another fingerprint.
+- Seen: exit code 2, with `two columns have the same name, on line 1`. Nothing is lost.
+
+### For the owner to decide
+7. **README.md's steps for an old copy of the folder miss any correction made since the copy.** On
+   example/batches.csv, team 2 sent `PULLED S 2 6 8 11 1 9 4`, and the folder was copied. Then
+   `REPORT S 2 6 open 2` and `REPORT S 2 8 missing 2` got `OK`. On the copy, `TODO 2` is empty,
+   `MISSING 0` is empty and `STATUS 2` says `finished 1`. The steps only follow `TODO`, so nobody is
+   sent for pick 6, and pick 8 stays pulled. Should they have teams check all of `NEXT`'s picks?
+8. **Ctrl-C during a start doesn't stop a mistyped round from being saved for good.** An audit of
+   2,000 boxes of 500 had 400 picks, and was started with `--sample 1000000`. One Ctrl-C, or SIGTERM,
+   after half a second had no effect until the round was saved, about 7 s later. It then exited with
+   0, and `--sample 400` was refused. A second Ctrl-C does stop it. This is the server library's way
+   of stopping, but a round can't be taken back. Should a start that's told to stop save nothing?
+9. **A late copy of a refused report can replace one that got `OK`.** `REPORT S 2 8 pulled 2` is
+   `out_of_step`, and `REPORT S 2 8 missing 1` then gets `OK`. A copy of the first now gets `OK` too,
+   and pick 8 leaves `MISSING`. It takes a handheld whose numbers ran ahead, as after a lost report.
+   That's the numbering that the ticket asked for, but rule 13 says that no late datagram undoes a
+   report, and README.md says that a repeat changes nothing.
+10. **A ditto mark that a spreadsheet saved in the box column is a box named `"`.** The rows were
+    `North,1,200`, `"""",2,176`, `South,1,300` and `"""",3,200`. With `--ballots 876` it starts, and
+    sends team 1 to box `"` for batches that are in team 2's North and South. `--boxes 2` catches it.
+
+### What was tried, and held
+- Folders from the builds before the hashes, before reports and before `PULLED`, each opened by this
+  build and then by the old one again, after a stop or a kill. Each opened with its data, or was
+  refused as README.md says. A start that was refused for its seed didn't lock the old build out.
+- A kill at each of 78 file calls in a start that adds a round. Every route and report came back.
+- Syncs that fail, and one that takes 40 s. Nothing that got `OK` was lost. `STATUS` was answered
+  during the stall until about 10,000 reports were waiting, and again after it.
+- 40 copies of the folder, made during 620,000 reports. Each opened, with the last 50 that had got
+  `OK` before it was made.
+- A data folder that's reached by a link, is inside another or holds other files, `DATA_THERE`, and a
+  second server on the same port or folder. IPv6, and datagrams of 0 and 65,507 bytes.
+- About 40 more lists, with other encodings, line endings and headings, names like `null` and `close`,
+  a million columns, and exactly 16 MiB. A million boxes among 1,000 teams took 11 s to start. Also
+  300 rounds, and a million picks ticked off with `STET_MEMORY=512M`.
