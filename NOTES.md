@@ -1,15 +1,5 @@
 # Notes
 
-## Open questions
-- **Should `PULLED` tick off a pick that was reopened?** Its ticket says that each named pick that's
-  open becomes pulled, but that would break rule 13. Say that a team ticks off a pick by mistake, and
-  takes it back with `REPORT … open 2`. A late copy of the `PULLED` would make it `pulled 3`, and
-  nobody would be sent for that ballot. `PULLED` has no report numbers, so the server can't tell that
-  copy from a new request. Nor would remembering tags help, since the late one may be the first with
-  its tag to arrive. So rule 13 stands: `PULLED` leaves an open pick that has any report as it is,
-  its answer says `pick 20 open 2`, and the team uses `REPORT` for that one. To tick those off too,
-  `PULLED` would have to carry their report numbers.
-
 ## Rules that must always hold
 1. The same seed and batch list always give the same picks, and anyone can work them out.
 2. Enlarging the sample keeps every earlier pick, with the same team and in the same order.
@@ -34,6 +24,8 @@
 16. No report changes a pick, its team or its place in the route.
 17. A `PULLED` is saved whole or not at all, even in a crash.
 18. A `PULLED` never changes a pick that it doesn't name, or one that's missing.
+19. A `PULLED` leaves a reopened pick open. It has no report numbers, so it may be a late copy from
+    before that pick was reopened, and ticking the pick off would break rule 13.
 
 ## Other rules
 - A team leaves a placeholder sheet where it pulls a ballot, so every count is of the stack as the
