@@ -896,6 +896,19 @@ test "a folder from before PULLED opens with its reports" {
   })
 }
 
+// The folder that the first build with PULLED left at the end of `tick_off_the_example`.
+const data_after_pulled = embed "../test/data_after_pulled/"
+
+test "an earlier build's folder opens with its reports, and has the same bookmarks" {
+  with_list(example, () => {
+    for (name, bytes) in data_after_pulled { write_file("data/{name}", bytes) }
+    expect outcomes_printed_by(arguments(40)) == "pulled 28, missing 2, open 10"
+    expect told("TODO 2") == "progress 21 21"
+    expect told("NEXT 1 start").ends_with("next 9-a74d820f")
+    expect told("NEXT 2 start").ends_with("next 9-c76aa96d")
+  })
+}
+
 // The same as `older_data`, from the last build without reports.
 const data_before_reports = embed "../test/data_before_reports/"
 

@@ -1,0 +1,2 @@
+
+3568483198 2395 6 5 2076
