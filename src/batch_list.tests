@@ -179,3 +179,35 @@ test "a quoted note may have commas, quotes or several lines" {
   lines[line][note_at] = each("\"a, b, c, d, e\"", "\"\"\"\"", "\"sealed,\nby Ann, Bob\"")
   expect parse(file_of(lines)).ballot_count == 150
 }
+
+// Returns the file whose lines are written here with slashes between them.
+fn file_with(lines: Str, line_ending: Str = "\n") -> Text {
+  lines.replace(" / ", line_ending) + line_ending
+}
+
+test "a row that goes on to another line is refused, at the line where it begins" {
+  for (lines, line) in [
+    (
+      `box,batch,ballots,date,clerk,seal / North,1,200,Jan 5,Ann,red / South,1,300,Jan 6,",blue`
+        + ` / West,1,200,",","`,
+      3,
+    ),
+    (
+      `box,date,clerk,seal,batch,ballots / North,Jan 5,Ann,red,1,200 / South,Jan 6,",blue,1,300`
+        + ` / West,",",",2,150`,
+      3,
+    ),
+    (`box,batch,ballots,note / A,1,50," / B,1,50"`, 2),
+    (`box,batch,ballots,note / A,1,50,"sealed / by Ann" / B,1,50,`, 2),
+  ] {
+    expect parse(file_with(lines)) fails BadLine { line, .. }
+  }
+}
+
+test "quoted cells within one line are read, with either line ending" {
+  lines =
+    `box,batch,ballots,note / "Hall, east",1,50,"a, b, c, d" / B,1,50,"""" / "12"" tray",1,50,`
+  list = parse(file_with(lines, each("\n", "\r\n")))
+  expect list.boxes == ["Hall, east", "B", `12" tray`]
+  expect list.batches.size == 3 and list.ballot_count == 150
+}
