@@ -66,6 +66,11 @@ Row is csv.Csv
 pub fn parse(text: Str) -> BatchList {
   claim if succeeds { result.fingerprint[..] == sha256.sha256_of(text) }
 
+  // No row is lost: there's a batch for each line that isn't blank, apart from the header.
+  claim if succeeds {
+    result.batches.size == max(text.lines().count(line => not line.is_empty()) - 1, 0)
+  }
+
   var list = BatchList { fingerprint: sha256.sha256(text) }
   var box_indexes = Map<Text, Size>(), listed = Set<(Size, Text)>()
   var reader = csv.named_reader(text, ',')

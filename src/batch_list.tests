@@ -211,3 +211,71 @@ test "quoted cells within one line are read, with either line ending" {
   expect list.boxes == ["Hall, east", "B", `12" tray`]
   expect list.batches.size == 3 and list.ballot_count == 150
 }
+
+// Returns the line that a list is refused at, or none if it's accepted.
+fn line_refused(text: Str) -> Int? {
+  _ = parse(text) catch e {
+    return match e {
+      BadLine(bad) => bad.line
+      csv.ParseError(bad) => bad.line
+      csv.RecordError(bad) => bad.line
+    }
+  }
+
+  none
+}
+
+// What someone may type in a column of notes. `is_whole` says if that's a cell within one line.
+table Note      | typed: Str     | is_whole: Bool {
+  empty         | ""             | true
+  plain         | "red"          | true
+  with_commas   | `"a, b, c, d"` | true
+  saved_ditto   | `""""`         | true
+  typed_ditto   | `"`            | false
+  left_open     | `"torn`        | false
+  inches        | `12"`          | false
+  line_feed     | "\"a\nb\""     | false
+  line_ending   | "\"a\r\nb\""   | false
+  quoted_return | "\"a\rb\""     | false
+  bare_return   | "a\rb"         | false
+}
+
+type NotedRow { notes: [Note; 3], follows_blank_line: Bool, ends_in_return: Bool }
+type NotedRows = List<NotedRow> where it.size <= 5
+
+test "each line is one batch, or else the list is refused at the first that isn't" (
+  rows: NotedRows,
+  notes_at: u8,
+) {
+  column = Int(notes_at % 4)
+  header: List<Text> = ["box", "batch", "ballots"]
+  var text = file_of([header[..column] + ["date", "clerk", "seal"] + header[column..]])
+  var batches = List<Batch>(), first_broken: Int? = none
+  for at, row in rows {
+    line_ending = if row.ends_in_return { "\r\n" } else { "\n" }
+    if row.follows_blank_line { text.add(line_ending) }
+    if row.notes.any(note => not note.is_whole) {
+      first_broken = first_broken else (text.count("\n") + 1)
+    }
+
+    var cells: List<Text> = ["box {at}", "batch {at}", "{at}"]
+    for note in row.notes { cells.insert(column, note.typed) }
+    text.add(cells.join(",") + line_ending)
+    batches.push(Batch { box: at, name: "batch {at}", size: at })
+  }
+
+  expect line_refused(text) == first_broken
+  if first_broken is none { expect parse(text).batches == batches }
+}
+
+test "no cell has a line feed or a carriage return, in any column or in the header" {
+  for note_at in 0..4 {
+    for at in 0..16 {
+      for line_break in ["\n", "\r", "\r\n"] {
+        var lines = cells_with_notes(note_at)
+        lines[at / 4][at % 4] = "\"{lines[at / 4][at % 4]}{line_break}\""
+        expect line_refused(file_of(lines)) == at / 4 + 1
+      }
+    }
+  }
+}
