@@ -15,7 +15,8 @@
 10. If a total is given, no pick is ever given out from a list that disagrees with it.
 11. Once a round is saved, every server that starts on that folder gives each team the same pulls
     for it, in the same order.
-12. A start that's refused for its totals or its routes doesn't begin an audit or add a round.
+12. A start that's refused for its list, its totals or its routes begins no audit, and leaves a
+    saved one as it was.
 13. A report that got `OK` stands until that pick's team sends the next one. No late or repeated
     datagram, and no crash, undoes it or counts it twice. A refused report changes nothing.
 14. No reply shows a report that isn't saved yet.
@@ -26,6 +27,9 @@
 18. A `PULLED` never changes a pick that it doesn't name, or one that's missing.
 19. A `PULLED` leaves a reopened pick open. It has no report numbers, so it may be a late copy from
     before that pick was reopened, and ticking the pick off would break rule 13.
+20. If a list is accepted, every line after its header that isn't blank is exactly one batch.
+21. A list that an earlier build accepted, and that's still accepted, gives the same picks, routes
+    and bookmarks, and its data folder opens with its reports.
 
 ## Other rules
 - A team leaves a placeholder sheet where it pulls a ballot, so every count is of the stack as the
@@ -53,8 +57,7 @@
 - A list is refused if it repeats a batch within a box, or spells one box in two ways. Two names are
   the same if they differ only in case, invisible characters, the kind or number of spaces between
   words, or the style of a letter, dash or apostrophe, as a full-width `Ａ` does from `A`.
-- A list is refused if a quoted cell has a line break and as many commas as a row, since two stray
-  quotes may be hiding rows in it. That goes for the columns that are otherwise ignored too.
+- A blank line in a list has nothing on it. One with only spaces or commas is a row, and is refused.
 - Leading zeros in a seed count. No minimum length is enforced, so roll the 20 digits that are usual.
 - A route takes boxes and batches in the list's order. Within a stack it counts inward from the top,
   and then from the bottom. A stack's middle ballot is counted from the top.

@@ -12,6 +12,14 @@ Build it with `stet build`, and start it:
       --ballots 876 --boxes 3 --seed 3546311556112163624615351222 --sample 12 --teams 2
 
 The batch list is CSV with the columns `box`, `batch` and `ballots`. Other columns are ignored.
+- **A row is one line.** A list is refused if any cell has a line feed or a carriage return, in any
+  column or in the header, since two stray quotes could be hiding a row. That includes an honest
+  note of two lines. Within a line, a quoted cell may have commas and doubled quotes.
+
+A list that breaks one of these rules gets exit code 2, and a message that says what's wrong and names
+the line on which the row begins. No audit is begun, and a saved one is left as it was. **That holds
+even if an audit is under way on that list.** Finish it with the earlier build, since a mended file
+is a different list.
 
 **Take the numbers for `--ballots` and `--boxes` from the center's own records, and not from the
 list.** The server won't start on a list that has another number, as it may if it has a row of totals
@@ -163,6 +171,10 @@ says why.
     python3 -c 'import hashlib; print(int(hashlib.sha256(b"3546311556112163624615351222,1").hexdigest(), 16) % 876 + 1)'
 
 ## What's proved
+**The list**
+- A list that's accepted has as many batches as it has lines after the header that aren't blank, so
+  stray quotes can't hide a row.
+
 **Picks and routes**
 - The picks follow from the seed and the number of ballots, as steps 2 and 3 above say, and no
   ballot is picked twice. They're the same however the sample was enlarged.
@@ -224,8 +236,8 @@ says why.
 **Where the proofs stop**
 - They assume that the *store*, the library that keeps the data folder, works as its authors say.
   They take the command line, the file and each datagram as the libraries hand them over.
-- They start from the list as it was read. That it has the CSV's rows, in order, is only tested.
-  **Stray quotes, such as ditto marks, can still hide a row** (see REVIEWS.md), so give `--ballots`.
+- They start from the list as it was read. That each batch has its own line's names and size, and
+  which lists are refused, are only tested.
 - They follow one request at a time, from its datagram to the disk and the reply. That requests
   which overlap get answers that agree is only tested.
 - They don't say that a reply arrives, or that drawing the sample ever finishes.

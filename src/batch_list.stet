@@ -50,7 +50,7 @@ pub table Mistake | message: Str {
   bad_size        | "a batch holds a whole number of ballots, from 0 to 1000000"
   respelled_box   | "an earlier line spells this box's name differently, perhaps invisibly"
   repeated_batch  | "an earlier line has the same box and batch"
-  stray_quote     | "a quote on this line isn't closed until a later one, and may be hiding a row"
+  line_break      | "a row must be one line, but a cell here has a line break or an unclosed quote"
 }
 
 pub data BadLine { line: Size, mistake: Mistake }
@@ -73,15 +73,26 @@ pub fn parse(text: Str) -> BatchList {
 
   var list = BatchList { fingerprint: sha256.sha256(text) }
   var box_indexes = Map<Text, Size>(), listed = Set<(Size, Text)>()
-  var reader = csv.named_reader(text, ',')
-  if may_hide_a_row(reader.names) { fail BadLine { line: reader.line, mistake: :stray_quote } }
+  var has_header = false
 
-  while reader.next() {
+  // A row may be as long as the file, with the line ending that the reader adds.
+  var reader = csv.named_line_reader_with(csv.Options { max_row_bytes: text.size + 1 })
+
+  lines = text.lines()
+  for index, line_text in lines {
+    invariant has_header or list.batches.is_empty()
+    invariant lines[..index].count(earlier => not earlier.is_empty())
+      == if has_header { list.batches.size + 1 } else { 0 }
     invariant every at, known in list.boxes { box_indexes.get(label_key(known)) == at }
     invariant every batch in list.batches { listed.has((batch.box, label_key(batch.name))) }
 
-    line = reader.line
-    if may_hide_a_row(reader.row) { fail BadLine { line, mistake: :stray_quote } }
+    line = index + 1
+    read_line(edit reader, line_text, line)
+    if line_text.is_empty() { continue }
+    if not has_header {
+      has_header = true
+      continue
+    }
 
     row = reader.decode<Row>()
     box_name = parse_name(row.box) else fail BadLine { line, mistake: :bad_name }
@@ -100,10 +111,11 @@ pub fn parse(text: Str) -> BatchList {
   list
 }
 
-// CSV takes all that's between two stray quotes, such as ditto marks, for one cell. If the row
-// still has the right number of cells, then that cell has taken in a whole row's commas.
-fn may_hide_a_row(cells: [Text]) -> Bool {
-  cells.any(cell => cell.has('\n') and cell.count(",") >= cells.size - 1)
+// CSV takes all that's between two stray quotes, such as ditto marks, for one cell. The file can't
+// show whether a quote is stray, so no row may go on past its line.
+fn read_line(edit reader: csv.LineReader, text: Str, line: Size) {
+  if reader.add_line(text) is :invalid(kind) { fail csv.ParseError { line, kind } }
+  if reader.is_mid_row() or text.has('\r') { fail BadLine { line, mistake: :line_break } }
 }
 
 fn parse_name(cell: Str) -> Name? {

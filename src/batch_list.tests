@@ -30,10 +30,8 @@ test "a size that isn't a count of ballots is refused" {
 
 test "a name that wouldn't fit in a reply is refused" {
   name = each("", " ", "a\tb", "\"a\nb\"", "x".repeat(41))
-  expect parse(with_header(each("{name},1,5", "A,{name},5"))) fails BadLine {
-    line: 2,
-    mistake: :bad_name,
-  }
+  mistake: Mistake = if name.has('\n') { :line_break } else { :bad_name }
+  expect parse(with_header(each("{name},1,5", "A,{name},5"))) fails BadLine { line: 2, mistake }
 }
 
 expect parse(with_header("A,x,5\nB,x,5\nA,X,6\n")) fails BadLine {
@@ -133,7 +131,8 @@ test "no space or invisible character makes a new box, or a name by itself" {
     c = Char.of(u32(code)) else continue
     if not c.is_space() and not unicode.is_default_ignorable(c) { continue }
     expect parse(with_header("A 1,1,5\n\"A {c}1\",2,5\n")) fails BadLine { line: 3, .. }
-    expect parse(with_header("\"{c}\",1,5\n")) fails BadLine { line: 2, mistake: :bad_name }
+    mistake: Mistake = if c is '\n' | '\r' { :line_break } else { :bad_name }
+    expect parse(with_header("\"{c}\",1,5\n")) fails BadLine { line: 2, mistake }
   }
 }
 
@@ -171,12 +170,12 @@ test "a list is refused wherever two stray quotes are" {
   }
 }
 
-expect parse("\nbox,batch,ballots,\"\nA,1,50,\"\n") fails BadLine { line: 2, mistake: :stray_quote }
+expect parse("\nbox,batch,ballots,\"\nA,1,50,\"\n") fails BadLine { line: 2, mistake: :line_break }
 
-test "a quoted note may have commas, quotes or several lines" {
+test "a quoted note may have commas or quotes" {
   (note_at, line) = (each(0..4), each(0..4))
   var lines = cells_with_notes(note_at)
-  lines[line][note_at] = each("\"a, b, c, d, e\"", "\"\"\"\"", "\"sealed,\nby Ann, Bob\"")
+  lines[line][note_at] = each("\"a, b, c, d, e\"", "\"\"\"\"")
   expect parse(file_of(lines)).ballot_count == 150
 }
 
@@ -200,7 +199,7 @@ test "a row that goes on to another line is refused, at the line where it begins
     (`box,batch,ballots,note / A,1,50," / B,1,50"`, 2),
     (`box,batch,ballots,note / A,1,50,"sealed / by Ann" / B,1,50,`, 2),
   ] {
-    expect parse(file_with(lines)) fails BadLine { line, .. }
+    expect parse(file_with(lines)) fails BadLine { line, mistake: :line_break }
   }
 }
 
@@ -278,4 +277,8 @@ test "no cell has a line feed or a carriage return, in any column or in the head
       }
     }
   }
+}
+
+test "a row may be longer than the CSV reader's usual limit of 1 MiB" {
+  expect parse("box,batch,ballots,note\nA,1,50,{"x".repeat(2 << 20)}").ballot_count == 50
 }

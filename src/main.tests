@@ -2,8 +2,8 @@
 import sha256
 import tasks
 import server/scenarios {
-  checkpoint, close, kill, power_loss, run_command, send_sigterm, set_disk_fault, start,
-  stored_rows, udp_connect_to, udp_listen_at, wait, write_bytes, write_file,
+  checkpoint, close, kill, power_loss, read_file_bytes, run_command, send_sigterm, set_disk_fault,
+  start, stored_rows, udp_connect_to, udp_listen_at, wait, write_bytes, write_file,
 }
 
 with scenarios
@@ -906,6 +906,31 @@ test "an earlier build's folder opens with its reports, and has the same bookmar
     expect told("TODO 2") == "progress 21 21"
     expect told("NEXT 1 start").ends_with("next 9-a74d820f")
     expect told("NEXT 2 start").ends_with("next 9-c76aa96d")
+  })
+}
+
+const long_note = "box,batch,ballots,note\nA,1,50,\"sealed\nby Ann\"\nB,1,50,\n"
+
+// An audit of that list, from the last build that let a note have two lines.
+const data_with_long_note = embed "../test/data_with_long_note/"
+
+test "a list is refused even if its audit is under way, and the folder is left as it was" {
+  with_list(long_note, () => {
+    for (name, bytes) in data_with_long_note { write_file("data/{name}", bytes) }
+    expect refusal_of(arguments(each(12, 20))).contains("line 2: a row must be one line")
+    for (name, bytes) in data_with_long_note { expect read_file_bytes("data/{name}") == copy bytes }
+  })
+}
+
+test "a start that's refused for its list says why and where, and begins no audit" {
+  (list, reason) = each(
+    (long_note, "line 2: a row must be one line"),
+    ("box,batch,ballots,note\nA,1,50,\nB,1,50,\"a\rb\"\n", "line 3: a row must be one line"),
+  )
+  with_list(list, () => {
+    expect refusal_of(arguments(20, seed: "1")).contains(reason)
+    write_file("batches.csv", example)
+    expect totals_printed_by(arguments(12)) == "boxes 3, batches 4, ballots 876"
   })
 }
 

@@ -1,0 +1,2 @@
+
+648554688 1891 6 2 1630
