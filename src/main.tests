@@ -1206,3 +1206,62 @@ test "whatever fails, a PULLED is saved whole or not at all, and stands if it go
     expect pulled("2 6 8 11 1") == answer and ask("STATUS") == whole
   })
 }
+
+// What's really in the boxes: the picks that have a placeholder, and those that can't be found.
+type Boxes { placeholders: Set<Int> = Set(), lost: Set<Int> = Set() }
+
+// Counts to a pick, pulls its ballot if that's there, and returns the outcome that's then true.
+fn Boxes.visit(edit self, pick: Int) -> Str {
+  if @lost.has(pick) { return "missing" }
+  _ = @placeholders.add(pick)
+  "pulled"
+}
+
+// How the server says a pick stands: its outcome, and its reports so far.
+fn standing_of(pick: Int) -> (Text, Int) {
+  reply = ask("PICK", "{pick}")
+  [.., "outcome", outcome, reports] = reply.words().list()[..] else panic("PICK was refused")
+  (copy outcome, reports.to_int() else panic("reports are counted"))
+}
+
+fn send_next_report(team: Int, pick: Int, outcome: Str) {
+  number = standing_of(pick).1 + 1
+  expect report("{team} {pick} {outcome} {number}") == "OK t1\noutcome {outcome} {number}"
+}
+
+// A team follows README.md's steps for an old copy of the folder. Change the two together.
+fn catch_up(team: Int, edit boxes: Boxes) {
+  loop {
+    page = ask("TODO", "{team}").lines()[2..].map(line => copy line)
+    if page.is_empty() { return }
+    for pick in pick_numbers(page) { send_next_report(team, pick, boxes.visit(pick)) }
+  }
+}
+
+// Copies the running server's folder, and returns the arguments that start a server on the copy.
+fn copy_folder() -> Text {
+  for name in ["state.0", "state.1", "state.end"] {
+    if read_file_bytes("data/{name}") is some(bytes) { write_file("copy/{name}", bytes) }
+  }
+
+  arguments(12).replace("--data data", "--data copy")
+}
+
+test "on an old copy of the folder, a team finds the picks that it had reopened or not found" {
+  with_server(() => {
+    _ = pulled("2 6 8 11 1 9 4")
+    on_the_copy = copy_folder()
+    for words in ["2 6 open 2", "2 8 missing 2"] { expect report(words).starts_with("OK") }
+    var boxes = Boxes { placeholders: Set.of([11, 1, 9, 4]), lost: Set.of([8]) }
+
+    restart(on_the_copy)
+    expect ask("TODO", "2") == "OK t1\nprogress 6 6" and ask("STATUS", "2").ends_with("finished 1")
+    expect pick_numbers(walk(2).0) == [6, 8, 11, 1, 9, 4]
+
+    catch_up(2, edit boxes)
+    expect boxes.placeholders.has(6)
+    expect outcomes_of([6, 8]) == ["pulled 1", "missing 2"]
+    expect ask("MISSING", "0") == "OK t1\nmissing 8 South 1 235 2"
+    expect ask("STATUS", "2") == "OK t1\npulled 5\nmissing 1\nopen 0\nfinished 1"
+  })
+}
