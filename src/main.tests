@@ -5,6 +5,7 @@ import server/scenarios {
   checkpoint, close, kill, power_loss, read_file_bytes, run_command, send_sigterm, set_disk_fault,
   start, stored_rows, udp_connect_to, udp_listen_at, wait, write_bytes, write_file,
 }
+import ./reports
 
 with scenarios
 
@@ -1263,5 +1264,45 @@ test "on an old copy of the folder, a team finds the picks that it had reopened 
     expect outcomes_of([6, 8]) == ["pulled 1", "missing 2"]
     expect ask("MISSING", "0") == "OK t1\nmissing 8 South 1 235 2"
     expect ask("STATUS", "2") == "OK t1\npulled 5\nmissing 1\nopen 0\nfinished 1"
+  })
+}
+
+// The first four picks are in three boxes, and each team has two of them.
+type EarlyPick = Int where 1 <= it <= 4
+type Reported = List<(EarlyPick, reports.Outcome)> where it.size <= 5
+
+// Sends these reports. Each puts right any earlier one, so the boxes are as the latest says.
+fn work_through(reported: Reported, edit boxes: Boxes) {
+  for (pick, outcome) in reported {
+    send_next_report(if pick == 2 or pick == 3 { 1 } else { 2 }, pick, outcome.name)
+    _ = boxes.placeholders.swap_remove(pick)
+    _ = boxes.lost.swap_remove(pick)
+    match outcome {
+      :open => {}
+      :pulled => _ = boxes.placeholders.add(pick)
+      :missing => _ = boxes.lost.add(pick)
+    }
+  }
+}
+
+test "whatever was reported since a copy, each ballot ends up pulled or missing, and is shown so" (
+  before_copy: Reported,
+  since_copy: Reported,
+) {
+  with_server(() => {
+    var boxes = Boxes {}
+    work_through(before_copy, edit boxes)
+    on_the_copy = copy_folder()
+    work_through(since_copy, edit boxes)
+
+    restart(on_the_copy)
+    for team in 1..=2 { catch_up(team, edit boxes) }
+    for pick in 1..=12 {
+      expect boxes.placeholders.has(pick) != boxes.lost.has(pick)
+      expect standing_of(pick).0 == if boxes.lost.has(pick) { "missing" } else { "pulled" }
+    }
+
+    expect ask("STATUS")
+      == "OK t1\npulled {boxes.placeholders.size}\nmissing {boxes.lost.size}\nopen 0\nfinished 1"
   })
 }
