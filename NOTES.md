@@ -41,6 +41,8 @@
 - The supervisor writes each round's size in the audit's minutes, and restores a lost folder from
   those. The server can't tell that its folder was lost, replaced by an old copy, or cut short in
   its last save after a crash, and starts without those rounds and reports.
+- After an old copy of the folder is restored, every team goes over its whole route again, which
+  reopens its boxes. Until then, rule 15 holds only of the reports that the copy has.
 - `--ballots` and `--boxes` are checked at each start that gives them, and aren't saved. If both
   disagree with the list, the message names both.
 - Totals are counted as `INFO` counts them. A row of totals that names a box and a batch is a batch,

@@ -86,9 +86,19 @@ order, to get the same routes back.
    reports the pick as `pulled`.
 4. Anywhere else, it pulls the ballot as usual, or reports it as `missing` if it still can't be found.
 
-Do the same with an old copy of the folder, where `TODO` lists only what was open when it was made,
-and gives the report numbers to go on from. A folder from before reports begins with every pick open,
-and its teams catch up in that way too.
+A folder from before reports begins with every pick open, and its teams catch up in that way too.
+
+**An old copy of the folder loses every report since it was made, corrections included.** So it may
+show a pick as done that was later reopened or found missing, and the server can't tell. **`STATUS`,
+`TODO` and `MISSING` can't be trusted until every team has done all of this:**
+1. Before you start the server, clear each handheld's report numbers, its bookmark and any reports
+   that it hasn't sent. If rounds were added since the copy, start with each of their sizes, in order.
+2. Each team follows its whole route by `NEXT`, from `start`, and checks every pick against the
+   placeholders, even one that's shown as pulled or missing.
+3. Where the count ends on a placeholder, **the team takes nothing,** and the outcome is `pulled`.
+   Anywhere else, it pulls the ballot as usual, or the outcome is `missing` if it still can't be found.
+4. It asks `PICK` about each pick. If that has the wrong outcome, it sends the right one by `REPORT`,
+   with the pick's next report number. So after `outcome pulled 1`, a correction is `missing 2`.
 
 **A new build can be installed during an audit.** The folder keeps a hash of each round's routes. A
 build that would give any team other pulls, or another order, doesn't start. It names the first round
@@ -261,6 +271,7 @@ says why.
   to start on a full disk or damaged data. But after a crash, a data file that has been cut short can
   pass for an unfinished save. The server then starts without any of the saves after the cut, and
   its log doesn't say how many were lost.
+- That the steps for an old copy of the folder put every pick's outcome right.
 - That a crash or a failing disk leaves all of a `PULLED` or none of it.
 - Which reason a `REPORT` or `PULLED` is refused for, other than `wrong_list`, and that a refused
   `REPORT` saves nothing.

@@ -1232,10 +1232,9 @@ fn send_next_report(team: Int, pick: Int, outcome: Str) {
 
 // A team follows README.md's steps for an old copy of the folder. Change the two together.
 fn catch_up(team: Int, edit boxes: Boxes) {
-  loop {
-    page = ask("TODO", "{team}").lines()[2..].map(line => copy line)
-    if page.is_empty() { return }
-    for pick in pick_numbers(page) { send_next_report(team, pick, boxes.visit(pick)) }
+  for pick in pick_numbers(walk(team).0) {
+    outcome = boxes.visit(pick)
+    if standing_of(pick).0 != outcome { send_next_report(team, pick, outcome) }
   }
 }
 
