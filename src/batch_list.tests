@@ -282,3 +282,26 @@ test "no cell has a line feed or a carriage return, in any column or in the head
 test "a row may be longer than the CSV reader's usual limit of 1 MiB" {
   expect parse("box,batch,ballots,note\nA,1,50,{"x".repeat(2 << 20)}").ballot_count == 50
 }
+
+const apostrophes = "'`\u{b4}\u{2bb}\u{2bc}\u{2018}\u{2019}\u{201b}\u{2032}"
+
+test "one name, typed with other apostrophes, dashes or kinds of i, isn't two" {
+  var pairs: List<(Text, Text)> = [("A-1", "A\u{2043}1"), ("IŞIK", "Işık"), ("İzmir", "izmir")]
+  for first in apostrophes.chars {
+    for second in apostrophes.chars {
+      if first != second { pairs.push(("O{first}Hare", "O{second}Hare")) }
+    }
+  }
+
+  for (first, second) in pairs {
+    expect parse(with_header("{first},1,200\n{second},2,200\n")) fails BadLine {
+      line: 3,
+      mistake: :respelled_box,
+    }
+
+    expect parse(with_header("North,{first},200\nNorth,{second},200\n")) fails BadLine {
+      line: 3,
+      mistake: :repeated_batch,
+    }
+  }
+}

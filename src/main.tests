@@ -411,6 +411,15 @@ test "a box that's numbered in two ways is caught by --boxes" {
   })
 }
 
+test "names that differ by more than their style are different boxes, spelled as in the list" {
+  list =
+    "box,batch,ballots\nO\u{2bc}Hare,1,200\nO\u{2bc}Hare,2,200\nOHare,1,50\n1-11,1,50\n11-1,1,50\n"
+  with_list(list, () => {
+    expect totals_printed_by(arguments(12)) == "boxes 4, batches 5, ballots 550"
+    expect ask("PICK", "1", list: list).contains("ballot 106\nbox O\u{2bc}Hare\n")
+  })
+}
+
 test "an empty box counts toward --boxes, as it does in INFO" {
   list = "{example}East,1,0\n"
   with_list(list, () => {
