@@ -76,7 +76,19 @@ test "ballots are numbered through the batches, past any that are empty" (sizes:
 }
 
 // What's written on a box or a batch. A person would tell each of these from the others.
-const labels: List<Text> = ["A 1", "A1", "A-1", "A 1 1", "A 11", "É 1", "E 1", "Ann's 1"]
+const labels: List<Text> = [
+  "A 1", "A1", "A-1", "A 1 1", "A 11", "É 1", "E 1", "Ann's 1", "Anns 1", "Iris 1", "Íris 1",
+  "Lris 1",
+]
+
+// The characters in each of these count as one.
+const apostrophes = "'`\u{b4}\u{2bb}\u{2bc}\u{2018}\u{2019}\u{201b}\u{2032}"
+const dashes = "-\u{2010}\u{2011}\u{2012}\u{2013}\u{2014}\u{2015}\u{2043}\u{2212}"
+const kinds_of_i = "Iiİı"
+
+fn one_of(styles: Str, style: u8) -> Text {
+  "{styles.char_list()[Int(style) % styles.char_count()]}"
+}
 
 // How a label may come out when it's typed, pasted or exported.
 type Typing =
@@ -87,6 +99,10 @@ type Typing =
   | no_break_spaces
   | double_spaces
   | typeset
+  | other_apostrophe(style: u8)
+  | other_dash(style: u8)
+  | turkish_upper_case
+  | turkish_lower_case
   | invisible(at: u8)
 
 fn typed(label: Str, typing: Typing) -> Text {
@@ -98,6 +114,10 @@ fn typed(label: Str, typing: Typing) -> Text {
     :no_break_spaces => label.replace(" ", "\u{a0}").replace("-", "\u{2011}")
     :double_spaces => label.replace(" ", "  ")
     :typeset => label.replace("-", "\u{2013}").replace("'", "\u{2019}")
+    :other_apostrophe(style) => label.replace("'", one_of(apostrophes, style))
+    :other_dash(style) => label.replace("-", one_of(dashes, style))
+    :turkish_upper_case => unicode.upper(label.replace("i", "İ"))
+    :turkish_lower_case => unicode.lower(label.replace("I", "ı"))
     :invisible(at) => {
       start = label.first_bytes(Int(at) % (label.size + 1))
       "{start}\u{200b}{label[start.size..]}"
@@ -105,7 +125,7 @@ fn typed(label: Str, typing: Typing) -> Text {
   }
 }
 
-type Label = Size where it < 8
+type Label = Size where it < 12
 type TypedRow { box: Label, box_typing: Typing, batch: Label, batch_typing: Typing }
 type TypedRows = List<TypedRow> where it.size <= 5
 
@@ -283,8 +303,6 @@ test "a row may be longer than the CSV reader's usual limit of 1 MiB" {
   expect parse("box,batch,ballots,note\nA,1,50,{"x".repeat(2 << 20)}").ballot_count == 50
 }
 
-const apostrophes = "'`\u{b4}\u{2bb}\u{2bc}\u{2018}\u{2019}\u{201b}\u{2032}"
-
 test "one name, typed with other apostrophes, dashes or kinds of i, isn't two" {
   var pairs: List<(Text, Text)> = [("A-1", "A\u{2043}1"), ("IŞIK", "Işık"), ("İzmir", "izmir")]
   for first in apostrophes.chars {
@@ -304,4 +322,36 @@ test "one name, typed with other apostrophes, dashes or kinds of i, isn't two" {
       mistake: :repeated_batch,
     }
   }
+}
+
+// Calls `f` with each character that Unicode has assigned.
+fn for_each_character(f: fn(Char)) {
+  for code in 0..=0x10ffff {
+    c = Char.of(u32(code)) else continue
+    if unicode.category(c) is not :unassigned | :private_use { f(c) }
+  }
+}
+
+test "a character is an apostrophe, a dash or an i only if it's a listed one, in some style" {
+  styles = each(apostrophes, dashes, kinds_of_i)
+  plain_forms = styles.char_list().map(c => unicode.nfkd("{c}"))
+  key = label_key("A{one_of(styles, 0)}B")
+  for_each_character(c => {
+    expect (c, label_key("A{c}B") == key) == (c, plain_forms.has(unicode.nfkd("{c}")))
+  })
+}
+
+test "a name is the same however its characters are composed" {
+  for_each_character(c => {
+    expect label_key("A{c}B") == label_key(unicode.nfkd("A{c}B"))
+  })
+}
+
+test "the kinds of i are one letter under any accent, and other letters keep their dots" {
+  for accent in 0x300..=0x36f {
+    mark = Char.of(u32(accent)) else panic("it's a combining mark")
+    for c in kinds_of_i.chars { expect label_key("{c}{mark}") == label_key("i{mark}") }
+  }
+
+  expect label_key("Iż") != label_key("Iz")
 }
