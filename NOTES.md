@@ -56,9 +56,8 @@
 - A list is known by its file's exact bytes, so a copy with other line endings is a different list.
   A refusal doesn't give the right fingerprint, so that a handheld can't adopt it without the list.
 - Names are trimmed, and may not be blank or hold control characters. A batch may be empty.
-- A list is refused if it repeats a batch within a box, or spells one box in two ways. Two names are
-  the same if they differ only in case, invisible characters, the kind or number of spaces between
-  words, or the style of a letter, dash or apostrophe, as a full-width `Ａ` does from `A`.
+- Names are compared in Unicode's NFKD form, so a character counts as whatever that makes of it. `″`
+  is two apostrophes, and the Greek `΄` is one, since it has the same form as `´`.
 - A blank line in a list has nothing on it. One with only spaces or commas is a row, and is refused.
 - Leading zeros in a seed count. No minimum length is enforced, so roll the 20 digits that are usual.
 - A route takes boxes and batches in the list's order. Within a stack it counts inward from the top,

@@ -15,6 +15,15 @@ The batch list is CSV with the columns `box`, `batch` and `ballots`. Other colum
 - **A row is one line.** A list is refused if any cell has a line feed or a carriage return, in any
   column or in the header, since two stray quotes could be hiding a row. That includes an honest
   note of two lines. Within a line, a quoted cell may have commas and doubled quotes.
+- **A box is spelled in one way, and a batch is listed once in its box.** Two names are the same if
+  they differ only in case, invisible characters, the kind or number of spaces between words, or the
+  style of a letter, as a full-width `Ａ` does from `A`, or in these:
+  - `'`, the backtick, U+00B4, U+02BB, U+02BC, U+2018, U+2019, U+201B and U+2032 are one apostrophe.
+  - `-`, U+2010 to U+2015, U+2043 and U+2212 are one dash.
+  - `I`, `i`, `İ` and `ı` are one letter.
+
+  Other look-alikes, such as a Latin and a Cyrillic `A`, are different names. Replies spell each name
+  as the list does.
 
 A list that breaks one of these rules gets exit code 2, and a message that says what's wrong and names
 the line on which the row begins. No audit is begun, and a saved one is left as it was. **That holds
@@ -193,7 +202,7 @@ says why.
 - The batch, position and count in a route lead to the ballot that was drawn, and no count goes past
   the middle of its stack.
 - No two boxes have the same name, and nor do two batches in a box. Which spellings count as the
-  same name (see NOTES.md) is only tested, and some that look alike are missed (see REVIEWS.md).
+  same name is only tested.
 - A box is in only one team's route, which doesn't leave it and come back within a round.
 
 **Requests and replies,** from the bytes of one to the bytes of the other

@@ -124,8 +124,8 @@ fn parse_name(cell: Str) -> Name? {
 }
 
 // What's left of a name without the differences that a team wouldn't notice on a label: case,
-// invisible characters, the kind and number of spaces, and the style of a letter, dash or
-// apostrophe.
+// invisible characters, the kind and number of spaces, the style of a letter, dash or apostrophe,
+// and the dot on an i.
 fn label_key(name: Str) -> Text {
   // The claims that compare names assume that this returns.
   claim never panics
@@ -134,15 +134,26 @@ fn label_key(name: Str) -> Text {
   var plain = ""
   for c in unicode.nfkd(name).chars {
     if unicode.is_default_ignorable(c) { continue }
-    plain.push_char(match c {
-      '\u{2010}'..='\u{2015}' | '\u{2212}' => '-'
-      '\u{2018}' | '\u{2019}' => '\''
-      else => c
-    })
+    match c {
+      '\u{2010}'..='\u{2015}' | '\u{2043}' | '\u{2212}' => plain.push('-')
+      '`' | '\u{2bb}' | '\u{2bc}' | '\u{2018}' | '\u{2019}' | '\u{201b}' | '\u{2032}' =>
+        plain.push('\'')
+      // NFKD has made the apostrophe ´ into a space with an acute accent.
+      '\u{301}' if plain.ends_with(" ") => {
+        _ = plain.pop()
+        plain.push('\'')
+      }
+      'I' | 'ı' => plain.push('i')
+      // It has made İ into an I with a dot above, which may come after other accents.
+      '\u{307}' if unicode.trim_where(plain, is_accent).ends_with("i") => {}
+      else => plain.push_char(c)
+    }
   }
 
   unicode.name_key(unicode.words(plain).join(" "))
 }
+
+fn is_accent(c: Char) -> Bool { unicode.category(c) is :nonspacing_mark }
 
 fn parse_size(cell: Str) -> BatchSize? { BatchSize.of(try cell.trim().parse_digits(10)) }
 
