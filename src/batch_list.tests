@@ -355,3 +355,20 @@ test "the kinds of i are one letter under any accent, and other letters keep the
 
   expect label_key("Iż") != label_key("Iz")
 }
+
+test "a ditto mark isn't the name of a box or a batch" {
+  row = each(
+    `"""",2,176`,
+    "”,2,176",
+    "\u{3003},2,176",
+    "\u{2bc}\u{2bc},2,176",
+    `South,"""",176`,
+    "South,-,176",
+  )
+  expect parse(with_header("North,1,200\n{row}\n")) fails BadLine { line: 3, mistake: :bad_name }
+}
+
+test "a name may be in any script, or a word such as ditto" {
+  list = parse(with_header("北,一,200\n#7,٣,100\nditto,2,76\n"))
+  expect list.boxes == ["北", "#7", "ditto"] and list.ballot_count == 376
+}

@@ -389,6 +389,13 @@ test "a list with a row of totals is refused, and doesn't begin an audit" {
   })
 }
 
+test "a list with ditto marks for boxes is refused, though its total is right" {
+  ditto = `""""`
+  with_list("box,batch,ballots\nNorth,1,200\n{ditto},2,176\nSouth,1,300\n{ditto},3,200\n", () => {
+    expect refusal_of("{arguments(12)} --ballots 876").contains("line 3: a name needs a letter")
+  })
+}
+
 test "a list that's cut short is refused only if its total is given" {
   with_list(example.replace("West,1,200\n", "West,1,20"), () => {
     // The total is the better clue, even if the list is now too short for the sample.
