@@ -372,3 +372,29 @@ test "a name may be in any script, or a word such as ditto" {
   list = parse(with_header("北,一,200\n#7,٣,100\nditto,2,76\n"))
   expect list.boxes == ["北", "#7", "ditto"] and list.ballot_count == 376
 }
+
+test "a letter or digit of any script makes a name, and no punctuation, symbol or apostrophe does" {
+  for_each_character(c => {
+    // A character such as Ⓐ or ½ counts as the plain ones that it's a style of.
+    is_name = unicode.nfkd("{c}").chars.any(plain => {
+      is_seen = not unicode.is_default_ignorable(plain) and not apostrophes.contains("{plain}")
+      is_seen and unicode.category(plain).label[0] is 'L' | 'N'
+    })
+
+    cell = "\"{"{c}".replace("\"", "\"\"").repeat(2)}\""
+    for row in ["{cell},1,5", "A,{cell},5"] {
+      expect (c, line_refused(with_header(row)) is none) == (c, is_name)
+    }
+  })
+}
+
+type Marks = List<u8> where it.size <= 6
+
+test "marks make a name only if there's a letter or digit among them" (marks: Marks, at: u8) {
+  var parts =
+    marks.map(style => one_of("{apostrophes}{dashes}”\u{3003}\u{2033}.#* \u{3164}", style))
+  expect parse(with_header("{parts.join("")},1,5")) fails BadLine { line: 2, mistake: :bad_name }
+
+  parts.insert(Int(at) % (parts.size + 1), one_of("a7北٣", at))
+  expect parse(with_header("{parts.join("")},1,5")).boxes == [parts.join("").trim()]
+}
