@@ -55,7 +55,9 @@
   and checks them, and is protected from then on.
 - A list is known by its file's exact bytes, so a copy with other line endings is a different list.
   A refusal doesn't give the right fingerprint, so that a handheld can't adopt it without the list.
-- Names are trimmed, and may not be blank or hold control characters. A batch may be empty.
+- Names are trimmed, and may not hold control characters. A batch may be empty.
+- A name's letter or digit may be any that Unicode calls a letter or a number, such as `Ⅳ` or `〇`,
+  or a style of one, such as `Ⓐ` or `№`. An invisible one doesn't count.
 - Names are compared in Unicode's NFKD form, so a character counts as whatever that makes of it. `″`
   is two apostrophes, and the Greek `΄` is one, since it has the same form as `´`.
 - A blank line in a list has nothing on it. One with only spaces or commas is a row, and is refused.

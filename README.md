@@ -15,6 +15,8 @@ The batch list is CSV with the columns `box`, `batch` and `ballots`. Other colum
 - **A row is one line.** A list is refused if any cell has a line feed or a carriage return, in any
   column or in the header, since two stray quotes could be hiding a row. That includes an honest
   note of two lines. Within a line, a quoted cell may have commas and doubled quotes.
+- **A box's or a batch's name needs a letter or a digit,** of any script, so a ditto mark or a dash
+  isn't a name. The apostrophes below aren't letters. A word such as `ditto` is still a name.
 - **A box is spelled in one way, and a batch is listed once in its box.** Two names are the same if
   they differ only in case, invisible characters, the kind or number of spaces between words, or the
   style of a letter, as a full-width `Ａ` does from `A`, or in these:
@@ -24,6 +26,10 @@ The batch list is CSV with the columns `box`, `batch` and `ballots`. Other colum
 
   Other look-alikes, such as a Latin and a Cyrillic `A`, are different names. Replies spell each name
   as the list does.
+
+**Only `--boxes` catches a box called `ditto`, or a look-alike that these rules don't cover,** since
+the list then has a box too many and the right number of ballots. It doesn't look at the batches' names,
+so read that column yourself.
 
 A list that breaks one of these rules gets exit code 2, and a message that says what's wrong and names
 the line on which the row begins. No audit is begun, and a saved one is left as it was. **That holds

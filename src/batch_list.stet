@@ -46,7 +46,7 @@ pub type BatchList {
 pub data Location { box: Size, batch: Size, position: Int, directions: Directions }
 
 pub table Mistake | message: Str {
-  bad_name        | "a name takes up to 40 bytes, can't be blank, and has no control characters"
+  bad_name        | "a name needs a letter or digit, in up to 40 bytes with no control characters"
   bad_size        | "a batch holds a whole number of ballots, from 0 to 1000000"
   respelled_box   | "an earlier line spells this box's name differently, perhaps invisibly"
   repeated_batch  | "an earlier line has the same box and batch"
@@ -118,19 +118,31 @@ fn read_line(edit reader: csv.LineReader, text: Str, line: Size) {
   if reader.is_mid_row() or text.has('\r') { fail BadLine { line, mistake: :line_break } }
 }
 
+// A cell with no letter or digit, such as a ditto mark, doesn't say which box or batch it means.
 fn parse_name(cell: Str) -> Name? {
   name = try Name.of(unicode.trim(cell))
-  if label_key(name).is_empty() { none } else { name }
+
+  // Unicode calls two of the apostrophes letters, and some invisible characters too.
+  if plain_form(name).chars.any(is_letter_or_numeral) { name } else { none }
+}
+
+fn is_letter_or_numeral(c: Char) -> Bool {
+  unicode.is_letter(c) or unicode.category(c) is :decimal_number | :letter_number | :other_number
 }
 
 // What's left of a name without the differences that a team wouldn't notice on a label: case,
-// invisible characters, the kind and number of spaces, the style of a letter, dash or apostrophe,
-// and the dot on an i.
+// the kind and number of spaces, and all that `plain_form` leaves out.
 fn label_key(name: Str) -> Text {
   // The claims that compare names assume that this returns.
   claim never panics
   claim terminates
 
+  unicode.name_key(unicode.words(plain_form(name)).join(" "))
+}
+
+// A name without its invisible characters, the style of each letter, dash or apostrophe, or the
+// dot on an i.
+fn plain_form(name: Str) -> Text {
   var plain = ""
   for c in unicode.nfkd(name).chars {
     if unicode.is_default_ignorable(c) { continue }
@@ -150,7 +162,7 @@ fn label_key(name: Str) -> Text {
     }
   }
 
-  unicode.name_key(unicode.words(plain).join(" "))
+  plain
 }
 
 fn is_accent(c: Char) -> Bool { unicode.category(c) is :nonspacing_mark }
