@@ -398,3 +398,5 @@ test "marks make a name only if there's a letter or digit among them" (marks: Ma
   parts.insert(Int(at) % (parts.size + 1), one_of("a7北٣", at))
   expect parse(with_header("{parts.join("")},1,5")).boxes == [parts.join("").trim()]
 }
+
+expect line_refused("box,batch,ballots,ballots\nNorth,1,200,200\n") == 1

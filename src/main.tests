@@ -427,6 +427,21 @@ test "names that differ by more than their style are different boxes, spelled as
   })
 }
 
+test "a list starts if two of its other columns share a heading" {
+  list = """
+    initials,box,batch,initials,ballots
+    AB,North,1,CD,200
+    AB,North,2,,176
+    ,South,1,CD,300
+    AB,West,1,CD,200
+    """
+  with_list(list, () => {
+    expect totals_printed_by(arguments(12)) == "boxes 3, batches 4, ballots 876"
+    page = ask("NEXT", "2 start", list: list).lines()[2..8].map(line => copy line)
+    expect pick_numbers(page) == [6, 8, 11, 1, 9, 4]
+  })
+}
+
 test "an empty box counts toward --boxes, as it does in INFO" {
   list = "{example}East,1,0\n"
   with_list(list, () => {
