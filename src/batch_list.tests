@@ -400,3 +400,28 @@ test "marks make a name only if there's a letter or digit among them" (marks: Ma
 }
 
 expect line_refused("box,batch,ballots,ballots\nNorth,1,200,200\n") == 1
+
+const headings: List<Text> = ["initials", "", "Box", " ballots", "box", "batch", "ballots"]
+
+type Heading = Size where it < 7
+type ExtraColumns = List<(Heading, u8)> where it.size <= 4
+
+test "other columns change nothing, wherever they are, unless they repeat a heading that's read" (
+  extras: ExtraColumns,
+) {
+  var lines: List<List<Text>> = [["box", "batch", "ballots"], ["A", "1", "50"], ["B", "2", "70"]]
+  plain = parse(file_of(lines))
+  for (heading, place) in extras {
+    column = Int(place) % (lines[0].size + 1)
+    for at, edit line in lines {
+      line.insert(column, if at == 0 { headings[heading] } else { "9" })
+    }
+  }
+
+  if extras.any(((heading, _)) => headings[heading] is "box" | "batch" | "ballots") {
+    expect line_refused(file_of(lines)) == 1 and line_refused("\n{file_of(lines[..1])}") == 2
+  } else {
+    list = parse(file_of(lines))
+    expect list.boxes == plain.boxes and list.batches == plain.batches
+  }
+}
