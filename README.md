@@ -12,6 +12,7 @@ Build it with `stet build`, and start it:
       --ballots 876 --boxes 3 --seed 3546311556112163624615351222 --sample 12 --teams 2
 
 The batch list is CSV with the columns `box`, `batch` and `ballots`. Other columns are ignored.
+- **Each of those three headings appears once.** Other columns may share a heading.
 - **A row is one line.** A list is refused if any cell has a line feed or a carriage return, in any
   column or in the header, since two stray quotes could be hiding a row. That includes an honest
   note of two lines. Within a line, a quoted cell may have commas and doubled quotes.

@@ -50,6 +50,7 @@ pub table Mistake | message: Str {
   bad_size        | "a batch holds a whole number of ballots, from 0 to 1000000"
   respelled_box   | "an earlier line spells this box's name differently, perhaps invisibly"
   repeated_batch  | "an earlier line has the same box and batch"
+  repeated_column | "two columns have the same name, and it's box, batch or ballots"
   line_break      | "a row must be one line, but a cell here has a line break or an unclosed quote"
 }
 
@@ -75,8 +76,10 @@ pub fn parse(text: Str) -> BatchList {
   var box_indexes = Map<Text, Size>(), listed = Set<(Size, Text)>()
   var has_header = false
 
-  // A row may be as long as the file, with the line ending that the reader adds.
-  var reader = csv.named_line_reader_with(csv.Options { max_row_bytes: text.size + 1 })
+  var reader = csv.named_line_reader_with(csv.Options {
+    header_rules: csv.HeaderRules { duplicate_names: :first },  // Only ignored columns may repeat.
+    max_row_bytes: text.size + 1,  // The reader counts a line ending, even if there isn't one.
+  })
 
   lines = text.lines()
   for index, line_text in lines {
@@ -90,6 +93,7 @@ pub fn parse(text: Str) -> BatchList {
     read_line(edit reader, line_text, line)
     if line_text.is_empty() { continue }
     if not has_header {
+      if repeats_a_column(reader.names) { fail BadLine { line, mistake: :repeated_column } }
       has_header = true
       continue
     }
@@ -116,6 +120,10 @@ pub fn parse(text: Str) -> BatchList {
 fn read_line(edit reader: csv.LineReader, text: Str, line: Size) {
   if reader.add_line(text) is :invalid(kind) { fail csv.ParseError { line, kind } }
   if reader.is_mid_row() or text.has('\r') { fail BadLine { line, mistake: :line_break } }
+}
+
+fn repeats_a_column(headings: [Text]) -> Bool {
+  csv.column_names<Row>().any(column => headings.count(heading => heading == column) > 1)
 }
 
 // A cell with no letter or digit, such as a ditto mark, doesn't say which box or batch it means.

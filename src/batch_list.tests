@@ -399,7 +399,10 @@ test "marks make a name only if there's a letter or digit among them" (marks: Ma
   expect parse(with_header("{parts.join("")},1,5")).boxes == [parts.join("").trim()]
 }
 
-expect line_refused("box,batch,ballots,ballots\nNorth,1,200,200\n") == 1
+expect parse("box,batch,ballots,ballots\nNorth,1,200,200\n") fails BadLine {
+  line: 1,
+  mistake: :repeated_column,
+}
 
 const headings: List<Text> = ["initials", "", "Box", " ballots", "box", "batch", "ballots"]
 

@@ -958,6 +958,9 @@ test "a start that's refused for its list says why and where, and begins no audi
   (list, reason) = each(
     (long_note, "line 2: a row must be one line"),
     ("box,batch,ballots,note\nA,1,50,\nB,1,50,\"a\rb\"\n", "line 3: a row must be one line"),
+    ("{example}South,-,176\n", "line 6: a name needs a letter or digit"),
+    ("{example}W\u{2043}1,1,5\nW-1,2,5\n", "line 7: an earlier line spells this box's name"),
+    ("box,batch,ballots,ballots\nNorth,1,200,200\n", "line 1: two columns have the same name"),
   )
   with_list(list, () => {
     expect refusal_of(arguments(20, seed: "1")).contains(reason)
