@@ -28,14 +28,14 @@ The batch list is CSV with the columns `box`, `batch` and `ballots`. Other colum
   Other look-alikes, such as a Latin and a Cyrillic `A`, are different names. Replies spell each name
   as the list does.
 
-**Only `--boxes` catches a box called `ditto`, or a look-alike that these rules don't cover,** since
-the list then has a box too many and the right number of ballots. It doesn't look at the batches' names,
-so read that column yourself.
-
 A list that breaks one of these rules gets exit code 2, and a message that says what's wrong and names
 the line on which the row begins. No audit is begun, and a saved one is left as it was. **That holds
 even if an audit is under way on that list.** Finish it with the earlier build, since a mended file
 is a different list.
+
+**Only `--boxes` catches a box called `ditto`, or a look-alike that these rules don't cover,** since
+the list then has a box too many, and may have the right number of ballots. It can't catch those in
+a batch's name, so read that column yourself.
 
 **Take the numbers for `--ballots` and `--boxes` from the center's own records, and not from the
 list.** The server won't start on a list that has another number, as it may if it has a row of totals
@@ -199,7 +199,7 @@ says why.
 ## What's proved
 **The list**
 - A list that's accepted has as many batches as it has lines after the header that aren't blank, so
-  stray quotes can't hide a row.
+  stray quotes can't join two lines into one row.
 
 **Picks and routes**
 - The picks follow from the seed and the number of ballots, as steps 2 and 3 above say, and no

@@ -1,4 +1,6 @@
 # Reviews
+Each review describes the commit that it names. Bugs 1 to 3 and gaps 7 and 10 have since been mended,
+and gap 5 is now rule 19 in NOTES.md.
 
 ## 2027-01-09, of f8f88b5
 Two bugs, both in reading the batch list. None was found in the requests, the reports or `PULLED`.

@@ -46,7 +46,7 @@ pub type BatchList {
 pub data Location { box: Size, batch: Size, position: Int, directions: Directions }
 
 pub table Mistake | message: Str {
-  bad_name        | "a name needs a letter or digit, in up to 40 bytes with no control characters"
+  bad_name        | "a name needs a letter or digit, at most 40 bytes, and no control characters"
   bad_size        | "a batch holds a whole number of ballots, from 0 to 1000000"
   respelled_box   | "an earlier line spells this box's name differently, perhaps invisibly"
   repeated_batch  | "an earlier line has the same box and batch"
@@ -75,7 +75,6 @@ pub fn parse(text: Str) -> BatchList {
   var list = BatchList { fingerprint: sha256.sha256(text) }
   var box_indexes = Map<Text, Size>(), listed = Set<(Size, Text)>()
   var has_header = false
-
   var reader = csv.named_line_reader_with(csv.Options {
     header_rules: csv.HeaderRules { duplicate_names: :first },  // Only ignored columns may repeat.
     max_row_bytes: text.size + 1,  // The reader counts a line ending, even if there isn't one.
