@@ -9,13 +9,7 @@ import ./reports
 
 with scenarios
 
-const batches = """
-  box,batch,ballots
-  North,1,200
-  North,2,176
-  South,1,300
-  West,1,200
-  """
+const example: Str = embed "../example/batches.csv"
 
 fn fingerprint(file: Str) -> Text { codec.hex(sha256.sha256(file)) }
 
@@ -26,15 +20,21 @@ fn arguments(size: Int, seed: Str = dice, team_count: Int = 2) -> Text {
   "{places} --seed {seed} --sample {size} --teams {team_count}"
 }
 
-fn with_server(size: Int = 12, scene: fn()) {
-  command_line = arguments(size)
+// Runs a scene on a machine that has this list, and no data folder. The server is started first
+// only if there's a command line for it.
+fn with_list(list: Str, command_line: Str = "", scene: fn()) {
   scenarios.run(
     main,
+    autostart: not command_line.is_empty(),
     settings: command_line.words().list(),
-    files: [("batches.csv", batches)],
+    files: [("batches.csv", list)],
+    other_programs: other_build,
     scene,
   )
 }
+
+// The server is running on the example, with a sample of this size.
+fn with_server(size: Int = 12, scene: fn()) { with_list(example, arguments(size), scene) }
 
 // Returns the reply, which is empty if there wasn't one.
 fn send(client: Str, datagram: [u8]) -> Text {
@@ -44,7 +44,7 @@ fn send(client: Str, datagram: [u8]) -> Text {
 
 // Sends a padded request under a new tag, and ignores replies that have another, as a handheld
 // does. Returns the reply with t1 for its tag, and spaces for its tabs.
-fn ask(verb: Str, rest: Str = "", client: Str = "client", list: Str = batches) -> Text {
+fn ask(verb: Str, rest: Str = "", client: Str = "client", list: Str = example) -> Text {
   tag = "at{checkpoint().at}"
   request = "{verb} {tag} {fingerprint(list)} {rest}"
   var reply = send(client, request.pad_end(protocol.max_datagram_size))
@@ -128,7 +128,7 @@ test "NEXT gives a team its picks box by box, and says when to close each box" {
       pull 1 West 1 200 64 top 64 keep
       pull 9 West 1 200 85 top 85 keep
       pull 4 West 1 200 113 bottom 88 close
-      next 6-9ac82452
+      next 6-a2c1a9c5
       """
   })
 }
@@ -203,7 +203,7 @@ test "STATUS counts every pick as open at first" {
 
 test "a request that's smaller than its answer is told to add padding" {
   with_server(() => {
-    request = "PICK t1 {fingerprint(batches)} 1"
+    request = "PICK t1 {fingerprint(example)} 1"
     answer = send("client", request.pad_end(1400))
     expect send("client", request.pad_end(answer.size)) == answer
     expect send("client", request.pad_end(answer.size - 1)) == "ERR\tt1\tneeds_padding\n"
@@ -212,7 +212,7 @@ test "a request that's smaller than its answer is told to add padding" {
 
 test "a request based on a different batch list is refused" {
   with_server(() => {
-    other = batches.replace("176", "177")
+    other = example.replace("176", "177")
     expect ask("INFO", list: other) == "ERR t1 wrong_list"
     expect ask("PICK", "1", list: other) == "ERR t1 wrong_list"
     expect ask("NEXT", "1 start", list: other) == "ERR t1 wrong_list"
@@ -221,7 +221,7 @@ test "a request based on a different batch list is refused" {
 
 test "a list is known by its file's exact bytes" {
   with_server(() => {
-    exported = "\u{feff}{batches.replace("\n", "\r\n")}\r\n"
+    exported = "\u{feff}{example.replace("\n", "\r\n")}"
     expect ask("INFO", list: exported) == "ERR t1 wrong_list"
 
     write_file("batches.csv", exported)
@@ -252,7 +252,7 @@ test "a datagram that isn't a request gets no reply" {
     }
 
     expect send("client", [0, 1, 0xff, 0xfe]) == ""
-    expect send("client", "INFO t1 {fingerprint(batches)}".pad_end(1401)) == ""
+    expect send("client", "INFO t1 {fingerprint(example)}".pad_end(1401)) == ""
     expect send("client", "INFO t1") == ""  // Even a refusal would be larger than this.
     expect ask("INFO").starts_with("OK")
   })
@@ -261,7 +261,7 @@ test "a datagram that isn't a request gets no reply" {
 test "the server doesn't start with a bad batch list, and says which line is wrong" {
   with_server(() => {
     send_sigterm()
-    write_file("batches.csv", "{batches}\nNorth,2,50")
+    write_file("batches.csv", "{example}North,2,50")
     since = checkpoint()
     start([])
     expect since.exit_codes() == [2]
@@ -322,28 +322,14 @@ test "the server doesn't start on terms that would change an earlier pick" {
       expect refused.exit_code == 2 and refused.stderr.contains(reason)
     }
 
-    write_file("batches.csv", batches.replace("176", "177"))
+    write_file("batches.csv", example.replace("176", "177"))
     refused = run_command(arguments(40))
     expect refused.exit_code == 2 and refused.stderr.contains("a different batch list")
 
-    write_file("batches.csv", batches)
+    write_file("batches.csv", example)
     restart(arguments(12))
     expect walk(1) == route
   })
-}
-
-// The tests below give the list as example/batches.csv has it, with a newline at its end.
-const example = "{batches}\n"
-
-// The server hasn't been started yet, so there's no data folder.
-fn with_list(list: Str, scene: fn()) {
-  scenarios.run(
-    main,
-    autostart: false,
-    files: [("batches.csv", list)],
-    other_programs: other_build,
-    scene,
-  )
 }
 
 // Starts the server, and returns the line that it prints after the list's fingerprint.
@@ -367,7 +353,7 @@ test "the server prints the list's totals, and a later start may drop or add the
   with_list(example, () => {
     for totals in ["--ballots 876 --boxes 3", "", "--boxes 3", "--ballots 876"] {
       expect totals_printed_by("{arguments(12)} {totals}") == "boxes 3, batches 4, ballots 876"
-      page = ask("NEXT", "2 start", list: example)
+      page = ask("NEXT", "2 start")
       expect pick_numbers(
         page.lines().filter(line => line.starts_with("pull ")).map(line => copy line)
       ) == [6, 8, 11, 1, 9, 4]
@@ -385,7 +371,7 @@ test "a list with a row of totals is refused, and doesn't begin an audit" {
 
     write_file("batches.csv", example)
     restart("{arguments(12, seed: "1")} --ballots 876")
-    expect ask("INFO", list: example).contains("seed 1\nsample 12\nrounds 1")
+    expect ask("INFO").contains("seed 1\nsample 12\nrounds 1")
   })
 }
 
@@ -458,7 +444,7 @@ test "a start with a wrong total doesn't add a round" {
     expect refusal_of("{arguments(20)} {total}").contains(total.replace(" ", " is "))
 
     restart(arguments(12))
-    expect ask("INFO", list: example).contains("sample 12\nrounds 1")
+    expect ask("INFO").contains("sample 12\nrounds 1")
   })
 }
 
@@ -505,7 +491,7 @@ test "a build with the same routes starts as usual" {
   with_list(example, () => {
     expect run_command("", program: "3").exit_code == 0
     restart(arguments(12))
-    expect ask("INFO", list: example).contains("sample 12\nrounds 3")
+    expect ask("INFO").contains("sample 12\nrounds 3")
   })
 }
 
@@ -523,10 +509,10 @@ fn with_older_data(scene: fn()) {
 test "a folder from before routes were saved has the same routes, and is then protected" {
   with_older_data(() => {
     restart(arguments(4))
-    expect ask("NEXT", "1 2-73aeef52", list: example) == "OK t1\nprogress 2 2\nnext 2-73aeef52"
-    expect ask("NEXT", "1 start", list: example)
+    expect ask("NEXT", "1 2-73aeef52") == "OK t1\nprogress 2 2\nnext 2-73aeef52"
+    expect ask("NEXT", "1 start")
       .contains("pull 2 North 1 200 180 bottom 21 keep\npull 3 North 2 176 64 top 64 close\nnext")
-    expect ask("NEXT", "2 start", list: example)
+    expect ask("NEXT", "2 start")
       .contains("pull 1 West 1 200 64 top 64 keep\npull 4 West 1 200 113 bottom 88 close\nnext")
 
     power_loss()
@@ -538,11 +524,11 @@ test "a folder from before routes were saved keeps its terms, and can be enlarge
   with_older_data(() => {
     expect refusal_of(arguments(4, seed: "1")).contains("seed is {dice}")
     restart(arguments(6))
-    expect ask("NEXT", "1 2-73aeef52", list: example)
+    expect ask("NEXT", "1 2-73aeef52")
       == "OK t1\nprogress 2 3\npull 5 North 2 176 38 top 38 close\nnext 3-cb294a52"
 
     restart(arguments(6))
-    expect ask("INFO", list: example).contains("sample 6\nrounds 2")
+    expect ask("INFO").contains("sample 6\nrounds 2")
   })
 }
 
@@ -688,7 +674,7 @@ test "a report is given the first refusal that applies, and saves nothing" {
 
 test "a report that isn't padded is still longer than its answer" {
   with_server(() => {
-    expect send("client", "REPORT t {fingerprint(batches)} {dice} 2 6 missing 1")
+    expect send("client", "REPORT t {fingerprint(example)} {dice} 2 6 missing 1")
       == "OK\tt\noutcome\tmissing\t1\n"
   })
 }
@@ -762,18 +748,18 @@ test "MISSING lists ten missing picks at a time, in the order of their numbers" 
   })
 }
 
-// Asks about the example, with S for its seed. Returns a refusal's reason, or an answer's lines
+// Sends a request that has S for the seed. Returns a refusal's reason, or an answer's lines
 // with slashes between them.
 fn told(request: Str) -> Text {
   (verb, rest) = request.cut(' ')
-  reply = ask(verb, (rest else "").replace("S", dice), list: example)
+  reply = ask(verb, (rest else "").replace("S", dice))
   if reply == "OK t1" { return "OK" }
   reply.trim_prefix("OK t1\n").trim_prefix("ERR t1 ").replace("\n", " / ")
 }
 
 // The picks on a team's TODO page. Each that closes its box is followed by a full stop.
 fn todo_picks(team: Int) -> Text {
-  page = ask("TODO", "{team}", list: example)
+  page = ask("TODO", "{team}")
   page.lines()[2..]
     .map(line => {
       [_, pick, _, _, _, _, _, _, then, _] = line.words().list()[..] else panic("it has ten fields")
@@ -1136,7 +1122,7 @@ test "PULLED is given the first refusal that applies to any of its picks, and sa
 test "a PULLED that's smaller than its answer is told to add padding, and saves nothing" {
   with_server(40, () => {
     picks = pick_numbers(walk(1).0[..10])
-    request = "PULLED t1 {fingerprint(batches)} {dice} 1 {picks.map(pick => "{pick}").join(" ")}"
+    request = "PULLED t1 {fingerprint(example)} {dice} 1 {picks.map(pick => "{pick}").join(" ")}"
     answer = "OK\tt1\n{picks.map(pick => "pick\t{pick}\tpulled\t1\n").join("")}"
     for _ in 0..2 {
       (saved, status) = (stored_rows(), ask("STATUS"))
@@ -1176,7 +1162,7 @@ test "of pages and a report that overlap, each pick gets one first report, and a
 test "a PULLED saves nothing if a report that's saved just before it leaves its answer no room" {
   with_server(40, () => {
     picks = pick_numbers(walk(1).0[..10])
-    request = "PULLED t1 {fingerprint(batches)} {dice} 1 {picks.map(pick => "{pick}").join(" ")}"
+    request = "PULLED t1 {fingerprint(example)} {dice} 1 {picks.map(pick => "{pick}").join(" ")}"
     all_pulled = "OK\tt1\n{picks.map(pick => "pick\t{pick}\tpulled\t1\n").join("")}"
 
     // The report is still being saved when the PULLED comes, and makes its answer a byte longer.
