@@ -53,15 +53,19 @@ fn ask(verb: Str, rest: Str = "", client: Str = "client", list: Str = example) -
   reply.replace(tag, "t1").replace("\t", " ").trim_end()
 }
 
+fn pulls_in(reply: Str) -> List<Text> {
+  reply.lines().filter(line => line.starts_with("pull ")).map(line => copy line)
+}
+
 // Follows a team's pages to the end. Returns its `pull` lines, and its last bookmark.
 fn walk(team: Int, from: Str = "start", client: Str = "client") -> (List<Text>, Text) {
   var pulls = List<Text>(), bookmark = copy from
   loop {
     reply = ask("NEXT", "{team} {bookmark}", client)
     ["OK t1", _, ..] = reply.lines()[..] else panic("the page was refused")
-    page = reply.lines().filter(line => line.starts_with("pull "))
+    page = pulls_in(reply)
     if page.is_empty() { return (pulls, bookmark) }
-    for line in page { pulls.push(line) }
+    pulls.append(page)
     bookmark = reply.words().last() else panic("a page ends with a bookmark")
   }
 }
@@ -195,9 +199,7 @@ test "STATUS counts every pick as open at first" {
     for team in ["0", "3"] { expect ask("STATUS", team) == "ERR t1 no_such_team" }
     for rest in ["-1", "one", "1 2"] { expect ask("STATUS", rest) == "ERR t1 bad_request" }
 
-    since = checkpoint()
-    restart(arguments(12))
-    expect since.output().contains("\npulled 0, missing 0, open 12\nlistening")
+    expect printed_by(arguments(12)).outcomes == "pulled 0, missing 0, open 12"
   })
 }
 
@@ -332,14 +334,17 @@ test "the server doesn't start on terms that would change an earlier pick" {
   })
 }
 
-// Starts the server, and returns the line that it prints after the list's fingerprint.
-fn totals_printed_by(command_line: Str) -> Text {
+// The two lines of a start's output that sum up the list and the picks.
+data Printed { totals: Text, outcomes: Text }
+
+// Starts the server, and returns what it prints.
+fn printed_by(command_line: Str) -> Printed {
   since = checkpoint()
   restart(command_line)
   output = since.output()
-  [first, second, ..] = output.lines()[..] else panic("the server didn't start")
-  expect first.starts_with("batch list ")
-  second
+  [first, totals, _, outcomes, last] = output.lines()[..] else panic("the server didn't start")
+  expect first.starts_with("batch list ") and last.starts_with("listening")
+  Printed { totals, outcomes }
 }
 
 // Runs a server that has to exit with code 2, and returns its message.
@@ -352,11 +357,9 @@ fn refusal_of(command_line: Str) -> Text {
 test "the server prints the list's totals, and a later start may drop or add the options" {
   with_list(example, () => {
     for totals in ["--ballots 876 --boxes 3", "", "--boxes 3", "--ballots 876"] {
-      expect totals_printed_by("{arguments(12)} {totals}") == "boxes 3, batches 4, ballots 876"
+      expect printed_by("{arguments(12)} {totals}").totals == "boxes 3, batches 4, ballots 876"
       page = ask("NEXT", "2 start")
-      expect pick_numbers(
-        page.lines().filter(line => line.starts_with("pull ")).map(line => copy line)
-      ) == [6, 8, 11, 1, 9, 4]
+      expect pick_numbers(pulls_in(page)) == [6, 8, 11, 1, 9, 4]
       expect page.ends_with("next 6-a2c1a9c5")
     }
   })
@@ -390,7 +393,7 @@ test "a list that's cut short is refused only if its total is given" {
         .contains("--ballots is 876, but the list has 696")
     }
 
-    expect totals_printed_by(arguments(12)) == "boxes 3, batches 4, ballots 696"
+    expect printed_by(arguments(12)).totals == "boxes 3, batches 4, ballots 696"
   })
 }
 
@@ -399,7 +402,7 @@ test "a box that's numbered in two ways is caught by --boxes" {
     message = refusal_of("{arguments(12)} --ballots 100 --boxes 1")
     expect message.contains("--boxes is 1, but the list has 2")
       and not message.contains("--ballots")
-    expect totals_printed_by("{arguments(12)} --ballots 100 --boxes 2")
+    expect printed_by("{arguments(12)} --ballots 100 --boxes 2").totals
       == "boxes 2, batches 2, ballots 100"
   })
 }
@@ -408,7 +411,7 @@ test "names that differ by more than their style are different boxes, spelled as
   list =
     "box,batch,ballots\nO\u{2bc}Hare,1,200\nO\u{2bc}Hare,2,200\nOHare,1,50\n1-11,1,50\n11-1,1,50\n"
   with_list(list, () => {
-    expect totals_printed_by(arguments(12)) == "boxes 4, batches 5, ballots 550"
+    expect printed_by(arguments(12)).totals == "boxes 4, batches 5, ballots 550"
     expect ask("PICK", "1", list: list).contains("ballot 106\nbox O\u{2bc}Hare\n")
   })
 }
@@ -422,16 +425,15 @@ test "a list starts if two of its other columns share a heading" {
     AB,West,1,CD,200
     """
   with_list(list, () => {
-    expect totals_printed_by(arguments(12)) == "boxes 3, batches 4, ballots 876"
-    page = ask("NEXT", "2 start", list: list).lines()[2..8].map(line => copy line)
-    expect pick_numbers(page) == [6, 8, 11, 1, 9, 4]
+    expect printed_by(arguments(12)).totals == "boxes 3, batches 4, ballots 876"
+    expect pick_numbers(pulls_in(ask("NEXT", "2 start", list: list))) == [6, 8, 11, 1, 9, 4]
   })
 }
 
 test "an empty box counts toward --boxes, as it does in INFO" {
   list = "{example}East,1,0\n"
   with_list(list, () => {
-    expect totals_printed_by("{arguments(12)} --boxes 4") == "boxes 4, batches 5, ballots 876"
+    expect printed_by("{arguments(12)} --boxes 4").totals == "boxes 4, batches 5, ballots 876"
     expect ask("INFO", list: list).contains("boxes 4\nbatches 5\nballots 876")
   })
 }
@@ -497,17 +499,18 @@ test "a build with the same routes starts as usual" {
 
 // The folder that the last build without hashes wrote for the example, with `--sample 4`. The zeros
 // at the end of its log are left off.
-const older_data = embed "../test/older_data/"
+const data_before_route_hashes = embed "../test/data_before_route_hashes/"
 
-fn with_older_data(scene: fn()) {
-  with_list(example, () => {
-    for (name, bytes) in older_data { write_file("data/{name}", bytes) }
+// Runs a scene on a machine whose data folder has these files. The server hasn't been started yet.
+fn with_folder(folder: [(Str, [u8])], list: Str = example, scene: fn()) {
+  with_list(list, () => {
+    for (name, bytes) in folder { write_file("data/{name}", bytes) }
     scene()
   })
 }
 
 test "a folder from before routes were saved has the same routes, and is then protected" {
-  with_older_data(() => {
+  with_folder(data_before_route_hashes, () => {
     restart(arguments(4))
     expect ask("NEXT", "1 2-73aeef52") == "OK t1\nprogress 2 2\nnext 2-73aeef52"
     expect ask("NEXT", "1 start")
@@ -521,7 +524,7 @@ test "a folder from before routes were saved has the same routes, and is then pr
 }
 
 test "a folder from before routes were saved keeps its terms, and can be enlarged at once" {
-  with_older_data(() => {
+  with_folder(data_before_route_hashes, () => {
     expect refusal_of(arguments(4, seed: "1")).contains("seed is {dice}")
     restart(arguments(6))
     expect ask("NEXT", "1 2-73aeef52")
@@ -591,9 +594,7 @@ test "whatever fails while the sample is enlarged, no pick that was given out mo
     restart(arguments(40))
     (route, _) = walk(1)
     expect route[..first_round.size] == first_round
-    for at, pull in page.lines().filter(line => line.starts_with("pull ")) {
-      expect route[at] == pull
-    }
+    for at, pull in pulls_in(page) { expect route[at] == pull }
 
     expect page == "" or ask("INFO").contains("rounds 3")
   })
@@ -683,9 +684,7 @@ test "reports outlast a power failure and a new round, whose picks begin open" {
   with_server(() => {
     for words in ["2 6 pulled 1", "2 11 pulled 1", "2 11 missing 2"] { _ = report(words) }
     power_loss()
-    since = checkpoint()
-    restart(arguments(20))
-    expect since.output().contains("\npulled 1, missing 1, open 18\nlistening")
+    expect printed_by(arguments(20)).outcomes == "pulled 1, missing 1, open 18"
     expect ask("STATUS", "2") == "OK t1\npulled 1\nmissing 1\nopen 9\nfinished 0"
     expect report("2 11 pulled 1") == "ERR t1 out_of_step"
     expect report("2 11 missing 2") == "OK t1\noutcome missing 2"
@@ -774,19 +773,9 @@ fn report_each(team: Int, picks: [Int], outcome: Str) {
   }
 }
 
-// Starts the server, and returns the line that it prints before `listening`.
-fn outcomes_printed_by(command_line: Str) -> Text {
-  since = checkpoint()
-  restart(command_line)
-  output = since.output()
-  [.., line, last] = output.lines()[..] else panic("the server didn't start")
-  expect last.starts_with("listening")
-  line
-}
-
 test "two teams work through the example, with mistakes, a crash and a second round" {
   with_list(example, () => {
-    expect outcomes_printed_by(arguments(12)) == "pulled 0, missing 0, open 12"
+    expect printed_by(arguments(12)).outcomes == "pulled 0, missing 0, open 12"
     expect told("STATUS") == "pulled 0 / missing 0 / open 12 / finished 0"
     expect told("MISSING 0") == "OK"
     expect told("PICK 6").ends_with("team 2 / outcome open 0")
@@ -829,7 +818,7 @@ test "two teams work through the example, with mistakes, a crash and a second ro
 
     // The server is killed, and started with a larger sample.
     kill()
-    expect outcomes_printed_by(arguments(20)) == "pulled 1, missing 1, open 18"
+    expect printed_by(arguments(20)).outcomes == "pulled 1, missing 1, open 18"
     expect told("PICK 6").ends_with("outcome pulled 3")
     expect told("REPORT S 2 6 pulled 3") == "outcome pulled 3"
     expect told("TODO 2").starts_with("progress 2 11 /") and todo_picks(2) == "8. 1 9 4. 20 16 19."
@@ -892,7 +881,7 @@ fn tick_off_the_example() {
   expect told("PULLED S 2 16 6 15 18")
     == "pick 16 missing 2 / pick 6 pulled 3 / pick 15 pulled 1 / pick 18 pulled 1"
   kill()
-  expect outcomes_printed_by(arguments(40)) == "pulled 18, missing 2, open 20"
+  expect printed_by(arguments(40)).outcomes == "pulled 18, missing 2, open 20"
   expect told("MISSING 0") == "missing 3 North 2 64 1 / missing 16 South 1 51 2"
 
   // Ten picks finish team 2's third round.
@@ -907,9 +896,8 @@ fn tick_off_the_example() {
 const data_before_pulled = embed "../test/data_before_pulled/"
 
 test "a folder from before PULLED opens with its reports" {
-  with_list(example, () => {
-    for (name, bytes) in data_before_pulled { write_file("data/{name}", bytes) }
-    expect outcomes_printed_by(arguments(20)) == "pulled 14, missing 1, open 5"
+  with_folder(data_before_pulled, () => {
+    expect printed_by(arguments(20)).outcomes == "pulled 14, missing 1, open 5"
     tick_off_the_example()
   })
 }
@@ -918,9 +906,8 @@ test "a folder from before PULLED opens with its reports" {
 const data_after_pulled = embed "../test/data_after_pulled/"
 
 test "an earlier build's folder opens with its reports, and has the same bookmarks" {
-  with_list(example, () => {
-    for (name, bytes) in data_after_pulled { write_file("data/{name}", bytes) }
-    expect outcomes_printed_by(arguments(40)) == "pulled 28, missing 2, open 10"
+  with_folder(data_after_pulled, () => {
+    expect printed_by(arguments(40)).outcomes == "pulled 28, missing 2, open 10"
     expect told("TODO 2") == "progress 21 21"
     expect told("NEXT 1 start").ends_with("next 9-a74d820f")
     expect told("NEXT 2 start").ends_with("next 9-c76aa96d")
@@ -933,8 +920,7 @@ const long_note = "box,batch,ballots,note\nA,1,50,\"sealed\nby Ann\"\nB,1,50,\n"
 const data_with_long_note = embed "../test/data_with_long_note/"
 
 test "a list is refused even if its audit is under way, and the folder is left as it was" {
-  with_list(long_note, () => {
-    for (name, bytes) in data_with_long_note { write_file("data/{name}", bytes) }
+  with_folder(data_with_long_note, long_note, () => {
     expect refusal_of(arguments(each(12, 20))).contains("line 2: a row must be one line")
     for (name, bytes) in data_with_long_note { expect read_file_bytes("data/{name}") == copy bytes }
   })
@@ -951,24 +937,23 @@ test "a start that's refused for its list says why and where, and begins no audi
   with_list(list, () => {
     expect refusal_of(arguments(20, seed: "1")).contains(reason)
     write_file("batches.csv", example)
-    expect totals_printed_by(arguments(12)) == "boxes 3, batches 4, ballots 876"
+    expect printed_by(arguments(12)).totals == "boxes 3, batches 4, ballots 876"
   })
 }
 
-// The same as `older_data`, from the last build without reports.
+// The same as `data_before_route_hashes`, from the last build without reports.
 const data_before_reports = embed "../test/data_before_reports/"
 
 test "a folder from before reports opens with every pick open" {
-  with_list(example, () => {
-    for (name, bytes) in data_before_reports { write_file("data/{name}", bytes) }
+  with_folder(data_before_reports, () => {
     expect refusal_of(arguments(4, seed: "1")).contains("seed is {dice}")
-    expect outcomes_printed_by(arguments(4)) == "pulled 0, missing 0, open 4"
+    expect printed_by(arguments(4)).outcomes == "pulled 0, missing 0, open 4"
     expect told("NEXT 1 2-73aeef52") == "progress 2 2 / next 2-73aeef52"
     expect todo_picks(1) == "2 3."
     report_each(1, [2], "pulled")
 
     power_loss()
-    expect outcomes_printed_by(arguments(4)) == "pulled 1, missing 0, open 3"
+    expect printed_by(arguments(4)).outcomes == "pulled 1, missing 0, open 3"
   })
 }
 
@@ -1136,11 +1121,6 @@ test "a PULLED that's smaller than its answer is told to add padding, and saves 
   })
 }
 
-// How each of these picks stands, as in "pulled 1".
-fn outcomes_of(picks: [Int]) -> List<Text> {
-  picks.map(pick => ask("PICK", "{pick}").cut_text("outcome ").1 else panic("PICK was refused"))
-}
-
 test "of pages and a report that overlap, each pick gets one first report, and all are told it" {
   with_server(() => {
     (first, missing, second) = simulate(
@@ -1152,10 +1132,11 @@ test "of pages and a report that overlap, each pick gets one first report, and a
       ),
     )
     expect missing == "OK t1\noutcome missing 1" or missing == "ERR t1 out_of_step"
-    kept = if missing.starts_with("OK") { "missing 1" } else { "pulled 1" }
-    expect first == "OK t1\npick 6 pulled 1\npick 8 {kept}\npick 11 pulled 1"
-    expect second == "OK t1\npick 11 pulled 1\npick 8 {kept}\npick 1 pulled 1"
-    expect outcomes_of([6, 8, 11, 1, 9]) == ["pulled 1", kept, "pulled 1", "pulled 1", "open 0"]
+    kept = if missing.starts_with("OK") { "missing" } else { "pulled" }
+    expect first == "OK t1\npick 6 pulled 1\npick 8 {kept} 1\npick 11 pulled 1"
+    expect second == "OK t1\npick 11 pulled 1\npick 8 {kept} 1\npick 1 pulled 1"
+    for pick in [6, 11, 1] { expect standing_of(pick) == ("pulled", 1) }
+    expect standing_of(8) == (kept, 1) and standing_of(9) == ("open", 0)
   })
 }
 
@@ -1187,7 +1168,7 @@ test "while a PULLED is being saved, a repeat isn't answered, and other requests
 
     set_disk_fault(:ok)
     wait(1m)
-    expect outcomes_of([6, 8]) == ["pulled 1", "pulled 1"]
+    expect standing_of(6) == ("pulled", 1) and standing_of(8) == ("pulled", 1)
   })
 }
 
@@ -1280,7 +1261,7 @@ test "on an old copy of the folder, a team finds the picks that it had reopened 
 
     catch_up(2, edit boxes)
     expect boxes.placeholders.has(6)
-    expect outcomes_of([6, 8]) == ["pulled 1", "missing 2"]
+    expect standing_of(6) == ("pulled", 1) and standing_of(8) == ("missing", 2)
     expect ask("MISSING", "0") == "OK t1\nmissing 8 South 1 235 2"
     expect ask("STATUS", "2") == "OK t1\npulled 5\nmissing 1\nopen 0\nfinished 1"
   })

@@ -88,7 +88,7 @@ def check_refused(program, data, size, round):
 
 
 unedited = os.environ["PROGRAM"]
-shutil.copytree(PROJECT / "test/older_data", "older")
+shutil.copytree(PROJECT / "test/data_before_route_hashes", "older")
 four = served(unedited, "four", 4)
 assert [[pull[1] for pull in route] for route in four[1]] == [["2", "3"], ["1", "4"]]
 assert served(unedited, "older", 4) == four
