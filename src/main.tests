@@ -9,20 +9,18 @@ import ./reports
 
 with scenarios
 
-const example: Str = embed "../example/batches.csv"
+pub const example: Str = embed "../example/batches.csv"
 
-fn fingerprint(file: Str) -> Text { codec.hex(sha256.sha256(file)) }
+pub const dice = "3546311556112163624615351222"
 
-const dice = "3546311556112163624615351222"
-
-fn arguments(size: Int, seed: Str = dice, team_count: Int = 2) -> Text {
+pub fn arguments(size: Int, seed: Str = dice, team_count: Int = 2) -> Text {
   places = "--listen 127.0.0.1:8090 --batches batches.csv --data data"
   "{places} --seed {seed} --sample {size} --teams {team_count}"
 }
 
 // Runs a scene on a machine that has this list, and no data folder. The server is started first
 // only if there's a command line for it.
-fn with_list(list: Str, command_line: Str = "", scene: fn()) {
+pub fn with_list(list: Str, command_line: Str = "", scene: fn()) {
   scenarios.run(
     main,
     autostart: not command_line.is_empty(),
@@ -34,17 +32,75 @@ fn with_list(list: Str, command_line: Str = "", scene: fn()) {
 }
 
 // The server is running on the example, with a sample of this size.
-fn with_server(size: Int = 12, scene: fn()) { with_list(example, arguments(size), scene) }
+pub fn with_server(size: Int = 12, scene: fn()) { with_list(example, arguments(size), scene) }
+
+// Runs a scene on a machine whose data folder has these files. The server hasn't been started yet.
+pub fn with_folder(folder: [(Str, [u8])], list: Str = example, scene: fn()) {
+  with_list(list, () => {
+    for (name, bytes) in folder { write_file("data/{name}", bytes) }
+    scene()
+  })
+}
+
+// Stops the server if it's running, and starts it with these arguments.
+pub fn restart(command_line: Str) { start(command_line.words().map(word => copy word)) }
+
+// The two lines of a start's output that sum up the list and the picks.
+pub data Printed { totals: Text, outcomes: Text }
+
+// Starts the server, and returns what it prints.
+pub fn printed_by(command_line: Str) -> Printed {
+  since = checkpoint()
+  restart(command_line)
+  output = since.output()
+  [first, totals, _, outcomes, last] = output.lines()[..] else panic("the server didn't start")
+  expect first.starts_with("batch list ") and last.starts_with("listening")
+  Printed { totals, outcomes }
+}
+
+// Runs a server that has to exit with code 2, and returns its message.
+pub fn refusal_of(command_line: Str) -> Text {
+  refused = run_command(command_line)
+  expect refused.exit_code == 2 and refused.stdout == ""
+  refused.stderr
+}
+
+// Stands in for a build whose routes differ from some round on. That round's number is its name.
+// It saves an audit of the example, with rounds of 4 and 6 picks.
+fn other_build(name: Str) -> u8 {
+  first_changed = name.to_int() else panic("the program's name is a number")
+  var audit = Audit(batch_list.parse(example) catch _ { return 1 }, dice, 2)
+  wanted = Terms { list: audit.list.fingerprint, seed: dice, team_count: 2 }
+  {
+    with saved_state.Store = database.open_in("data") {
+      for size in [4, 6] {
+        audit.add_round(size)
+        var hashes = route_hashes.of_each_round(audit)
+        for at, edit hash in hashes {
+          if at + 1 >= first_changed { hash[0] ^= 1 }
+        }
+
+        _ = terms.save(wanted, size, hashes) catch terms.OtherRoutes(_) { return 2 }
+      }
+    }
+  } catch _ {
+    return 1
+  }
+
+  0
+}
+
+pub fn fingerprint(file: Str) -> Text { codec.hex(sha256.sha256(file)) }
 
 // Returns the reply, which is empty if there wasn't one.
-fn send(client: Str, datagram: [u8]) -> Text {
+pub fn send(client: Str, datagram: [u8]) -> Text {
   udp_connect_to(client, 8090)
   write_bytes(client, datagram, 1s).bytes().utf8_lossy()
 }
 
 // Sends a padded request under a new tag, and ignores replies that have another, as a handheld
 // does. Returns the reply with t1 for its tag, and spaces for its tabs.
-fn ask(verb: Str, rest: Str = "", client: Str = "client", list: Str = example) -> Text {
+pub fn ask(verb: Str, rest: Str = "", client: Str = "client", list: Str = example) -> Text {
   tag = "at{checkpoint().at}"
   request = "{verb} {tag} {fingerprint(list)} {rest}"
   var reply = send(client, request.pad_end(protocol.max_datagram_size))
@@ -53,12 +109,31 @@ fn ask(verb: Str, rest: Str = "", client: Str = "client", list: Str = example) -
   reply.replace(tag, "t1").replace("\t", " ").trim_end()
 }
 
-fn pulls_in(reply: Str) -> List<Text> {
+// Sends a request that has S for the seed. Returns a refusal's reason, or an answer's lines
+// with slashes between them.
+pub fn told(request: Str) -> Text {
+  (verb, rest) = request.cut(' ')
+  reply = ask(verb, (rest else "").replace("S", dice))
+  if reply == "OK t1" { return "OK" }
+  reply.trim_prefix("OK t1\n").trim_prefix("ERR t1 ").replace("\n", " / ")
+}
+
+// Sends a report given as its team, pick, outcome and number.
+pub fn report(words: Str, client: Str = "client") -> Text {
+  ask("REPORT", "{dice} {words}", client)
+}
+
+// Sends a PULLED given as its team and picks.
+pub fn pulled(words: Str, client: Str = "client") -> Text {
+  ask("PULLED", "{dice} {words}", client)
+}
+
+pub fn pulls_in(reply: Str) -> List<Text> {
   reply.lines().filter(line => line.starts_with("pull ")).map(line => copy line)
 }
 
 // Follows a team's pages to the end. Returns its `pull` lines, and its last bookmark.
-fn walk(team: Int, from: Str = "start", client: Str = "client") -> (List<Text>, Text) {
+pub fn walk(team: Int, from: Str = "start", client: Str = "client") -> (List<Text>, Text) {
   var pulls = List<Text>(), bookmark = copy from
   loop {
     reply = ask("NEXT", "{team} {bookmark}", client)
@@ -70,8 +145,37 @@ fn walk(team: Int, from: Str = "start", client: Str = "client") -> (List<Text>, 
   }
 }
 
-fn pick_numbers(pulls: [Text]) -> List<Int> {
+pub fn pick_numbers(pulls: [Text]) -> List<Int> {
   pulls.map(line => line.words().get(1)?.to_int() else panic("a pull begins with its pick"))
+}
+
+// The picks on a team's TODO page. Each that closes its box is followed by a full stop.
+pub fn todo_picks(team: Int) -> Text {
+  page = ask("TODO", "{team}")
+  page.lines()[2..]
+    .map(line => {
+      [_, pick, _, _, _, _, _, _, then, _] = line.words().list()[..] else panic("it has ten fields")
+      if then == "close" { "{pick}." } else { "{pick}" }
+    })
+    .join(" ")
+}
+
+// How the server says a pick stands: its outcome, and its reports so far.
+pub fn standing_of(pick: Int) -> (Text, Int) {
+  reply = ask("PICK", "{pick}")
+  [.., "outcome", outcome, reports] = reply.words().list()[..] else panic("PICK was refused")
+  (copy outcome, reports.to_int() else panic("reports are counted"))
+}
+
+// All that the server says about the outcomes of team 2's first round.
+pub fn outcomes_shown() -> List<Text> {
+  [ask("TODO", "2"), ask("STATUS"), ask("STATUS", "2"), ask("MISSING", "0"), ask("PICK", "6")]
+}
+
+pub fn report_each(team: Int, picks: [Int], outcome: Str) {
+  for pick in picks {
+    expect told("REPORT S {team} {pick} {outcome} 1") == "outcome {outcome} 1"
+  }
 }
 
 test "INFO describes the audit" {
@@ -282,9 +386,6 @@ test "the server doesn't start with a bad seed, sample size or number of teams" 
   })
 }
 
-// Stops the server if it's running, and starts it with these arguments.
-fn restart(command_line: Str) { start(command_line.words().map(word => copy word)) }
-
 test "enlarging the sample keeps each team's picks, and a handheld goes on from its bookmark" {
   with_server(() => {
     (earlier, bookmark) = walk(1)
@@ -332,26 +433,6 @@ test "the server doesn't start on terms that would change an earlier pick" {
     restart(arguments(12))
     expect walk(1) == route
   })
-}
-
-// The two lines of a start's output that sum up the list and the picks.
-data Printed { totals: Text, outcomes: Text }
-
-// Starts the server, and returns what it prints.
-fn printed_by(command_line: Str) -> Printed {
-  since = checkpoint()
-  restart(command_line)
-  output = since.output()
-  [first, totals, _, outcomes, last] = output.lines()[..] else panic("the server didn't start")
-  expect first.starts_with("batch list ") and last.starts_with("listening")
-  Printed { totals, outcomes }
-}
-
-// Runs a server that has to exit with code 2, and returns its message.
-fn refusal_of(command_line: Str) -> Text {
-  refused = run_command(command_line)
-  expect refused.exit_code == 2 and refused.stdout == ""
-  refused.stderr
 }
 
 test "the server prints the list's totals, and a later start may drop or add the options" {
@@ -450,31 +531,6 @@ test "a start with a wrong total doesn't add a round" {
   })
 }
 
-// Stands in for a build whose routes differ from some round on. That round's number is its name.
-// It saves an audit of the example, with rounds of 4 and 6 picks.
-fn other_build(name: Str) -> u8 {
-  first_changed = name.to_int() else panic("the program's name is a number")
-  var audit = Audit(batch_list.parse(example) catch _ { return 1 }, dice, 2)
-  wanted = Terms { list: audit.list.fingerprint, seed: dice, team_count: 2 }
-  {
-    with saved_state.Store = database.open_in("data") {
-      for size in [4, 6] {
-        audit.add_round(size)
-        var hashes = route_hashes.of_each_round(audit)
-        for at, edit hash in hashes {
-          if at + 1 >= first_changed { hash[0] ^= 1 }
-        }
-
-        _ = terms.save(wanted, size, hashes) catch terms.OtherRoutes(_) { return 2 }
-      }
-    }
-  } catch _ {
-    return 1
-  }
-
-  0
-}
-
 test "a build with other routes is refused, names the first such round, and adds no round" {
   with_list(example, () => {
     round = each("1", "2")
@@ -500,14 +556,6 @@ test "a build with the same routes starts as usual" {
 // The folder that the last build without hashes wrote for the example, with `--sample 4`. The zeros
 // at the end of its log are left off.
 const data_before_route_hashes = embed "../test/data_before_route_hashes/"
-
-// Runs a scene on a machine whose data folder has these files. The server hasn't been started yet.
-fn with_folder(folder: [(Str, [u8])], list: Str = example, scene: fn()) {
-  with_list(list, () => {
-    for (name, bytes) in folder { write_file("data/{name}", bytes) }
-    scene()
-  })
-}
 
 test "a folder from before routes were saved has the same routes, and is then protected" {
   with_folder(data_before_route_hashes, () => {
@@ -619,9 +667,6 @@ test "SIGTERM stops the server at once" {
     expect since.exit_codes() == [0] and checkpoint().at - since.at < 1000
   })
 }
-
-// Sends a report given as its team, pick, outcome and number.
-fn report(words: Str, client: Str = "client") -> Text { ask("REPORT", "{dice} {words}", client) }
 
 test "a report is counted once, however often it's sent, and can be taken back" {
   with_server(() => {
@@ -745,32 +790,6 @@ test "MISSING lists ten missing picks at a time, in the order of their numbers" 
     for after in [12, 13, Int.max_value()] { expect ask("MISSING", "{after}") == "OK t1" }
     for rest in ["", "-1", "0 1"] { expect ask("MISSING", rest) == "ERR t1 bad_request" }
   })
-}
-
-// Sends a request that has S for the seed. Returns a refusal's reason, or an answer's lines
-// with slashes between them.
-fn told(request: Str) -> Text {
-  (verb, rest) = request.cut(' ')
-  reply = ask(verb, (rest else "").replace("S", dice))
-  if reply == "OK t1" { return "OK" }
-  reply.trim_prefix("OK t1\n").trim_prefix("ERR t1 ").replace("\n", " / ")
-}
-
-// The picks on a team's TODO page. Each that closes its box is followed by a full stop.
-fn todo_picks(team: Int) -> Text {
-  page = ask("TODO", "{team}")
-  page.lines()[2..]
-    .map(line => {
-      [_, pick, _, _, _, _, _, _, then, _] = line.words().list()[..] else panic("it has ten fields")
-      if then == "close" { "{pick}." } else { "{pick}" }
-    })
-    .join(" ")
-}
-
-fn report_each(team: Int, picks: [Int], outcome: Str) {
-  for pick in picks {
-    expect told("REPORT S {team} {pick} {outcome} 1") == "outcome {outcome} 1"
-  }
 }
 
 test "two teams work through the example, with mistakes, a crash and a second round" {
@@ -987,11 +1006,6 @@ test "of a pick's reports that overlap, each that's saved gets OK, and the last 
   })
 }
 
-// All that the server says about the outcomes of team 2's first round.
-fn outcomes_shown() -> List<Text> {
-  [ask("TODO", "2"), ask("STATUS"), ask("STATUS", "2"), ask("MISSING", "0"), ask("PICK", "6")]
-}
-
 test "while a report is being saved, other requests are answered and don't show it" {
   with_server(() => {
     before = outcomes_shown()
@@ -1043,9 +1057,6 @@ test "whatever fails, a report that got OK or was shown stands, and is counted o
     expect ask("STATUS") == "OK t1\npulled 0\nmissing 1\nopen 11\nfinished 0"
   })
 }
-
-// Sends a PULLED given as its team and picks.
-fn pulled(words: Str, client: Str = "client") -> Text { ask("PULLED", "{dice} {words}", client) }
 
 test "PULLED reports each named pick once, and leaves the pulled and the missing as they are" {
   with_server(() => {
@@ -1217,13 +1228,6 @@ fn Boxes.visit(edit self, pick: Int) -> Str {
   if @lost.has(pick) { return "missing" }
   _ = @placeholders.add(pick)
   "pulled"
-}
-
-// How the server says a pick stands: its outcome, and its reports so far.
-fn standing_of(pick: Int) -> (Text, Int) {
-  reply = ask("PICK", "{pick}")
-  [.., "outcome", outcome, reports] = reply.words().list()[..] else panic("PICK was refused")
-  (copy outcome, reports.to_int() else panic("reports are counted"))
 }
 
 fn send_next_report(team: Int, pick: Int, outcome: Str) {
