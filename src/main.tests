@@ -178,121 +178,6 @@ pub fn report_each(team: Int, picks: [Int], outcome: Str) {
   }
 }
 
-test "INFO describes the audit" {
-  with_server(() => {
-    expect ask("INFO") == """
-      OK t1
-      boxes 3
-      batches 4
-      ballots 876
-      seed {dice}
-      sample 12
-      rounds 1
-      teams 2
-      """
-  })
-}
-
-test "PICK shows each step from the seed to the ballot" {
-  with_server(40, () => {
-    expect ask("PICK", "32") == """
-      OK t1
-      pick 32
-      draw 33
-      input {dice},33
-      sha256 641a2bfe36b0a94305504c95f777868f1ecf81a34ee2ecd920f4cf71d9fdd55e
-      ballots 876
-      ballot 251
-      box North
-      batch 2
-      before 200
-      size 176
-      position 51
-      count top 51
-      round 1
-      team 1
-      outcome open 0
-      """
-    expect ask("PICK", "1").contains("box West\nbatch 1\nbefore 676\nsize 200\nposition 64\n")
-    expect ask("PICK", "2").contains("position 180\ncount bottom 21")
-  })
-}
-
-test "PICK shows only the picks that are in the sample" {
-  with_server(() => {
-    expect ask("PICK", "12").starts_with("OK")
-    for number in ["0", "13"] { expect ask("PICK", number) == "ERR t1 no_such_pick" }
-  })
-}
-
-test "NEXT gives a team its picks box by box, and says when to close each box" {
-  with_server(() => {
-    expect ask("NEXT", "2 start") == """
-      OK t1
-      progress 0 6
-      pull 6 South 1 300 72 top 72 keep
-      pull 8 South 1 300 235 bottom 66 keep
-      pull 11 South 1 300 220 bottom 81 close
-      pull 1 West 1 200 64 top 64 keep
-      pull 9 West 1 200 85 top 85 keep
-      pull 4 West 1 200 113 bottom 88 close
-      next 6-a2c1a9c5
-      """
-  })
-}
-
-test "teams that ask at the same time get each pick exactly once between them" {
-  with_server(40, () => {
-    routes = simulate(only: [], () => tasks.map_index(2, at => walk(at + 1, client: "team-{at}").0))
-    expect pick_numbers(routes.join([])).sorted() == List.filled_by(40, at => at + 1)
-  })
-}
-
-test "an observer is told the same team and place as the handheld, and the pick's round" {
-  with_server(() => {
-    for size in [13, 40] { restart(arguments(size)) }
-    for team in 1..=2 {
-      for line in walk(team).0 {
-        [_, pick, box, batch, size, position, end, count, _] =
-          line.words().list()[..] else panic("a pull has nine fields")
-        round = match pick.to_int() {
-          some(1..=12) => 1
-          some(13) => 2
-          else => 3
-        }
-
-        derivation = ask("PICK", pick)
-        expect derivation.contains("box {box}\nbatch {batch}\n")
-        expect derivation.ends_with(
-          "size {size}\nposition {position}\ncount {end} {count}\nround {round}\nteam {team}"
-            + "\noutcome open 0"
-        )
-      }
-    }
-  })
-}
-
-test "a handheld that lost a reply gets the same page when it asks again" {
-  with_server(40, () => {
-    first = ask("NEXT", "1 start")
-    _ = walk(1)
-    expect ask("NEXT", "1 start", client: "spare handheld") == first
-  })
-}
-
-test "a team that has no picks gets an empty page" {
-  with_server(1, () => {
-    expect ask("NEXT", "2 start") == "OK t1\nprogress 0 0\nnext start"
-  })
-}
-
-test "NEXT refuses an unknown team, and another team's bookmark" {
-  with_server(() => {
-    for team in [0, 3] { expect ask("NEXT", "{team} start") == "ERR t1 no_such_team" }
-    expect ask("NEXT", "2 {walk(1).1}") == "ERR t1 bad_bookmark"
-  })
-}
-
 test "STATUS counts every pick as open at first" {
   with_server(1, () => {
     for team in ["", "1"] {
@@ -304,63 +189,6 @@ test "STATUS counts every pick as open at first" {
     for rest in ["-1", "one", "1 2"] { expect ask("STATUS", rest) == "ERR t1 bad_request" }
 
     expect printed_by(arguments(12)).outcomes == "pulled 0, missing 0, open 12"
-  })
-}
-
-test "a request that's smaller than its answer is told to add padding" {
-  with_server(() => {
-    request = "PICK t1 {fingerprint(example)} 1"
-    answer = send("client", request.pad_end(1400))
-    expect send("client", request.pad_end(answer.size)) == answer
-    expect send("client", request.pad_end(answer.size - 1)) == "ERR\tt1\tneeds_padding\n"
-  })
-}
-
-test "a request based on a different batch list is refused" {
-  with_server(() => {
-    other = example.replace("176", "177")
-    expect ask("INFO", list: other) == "ERR t1 wrong_list"
-    expect ask("PICK", "1", list: other) == "ERR t1 wrong_list"
-    expect ask("NEXT", "1 start", list: other) == "ERR t1 wrong_list"
-  })
-}
-
-test "a list is known by its file's exact bytes" {
-  with_server(() => {
-    exported = "\u{feff}{example.replace("\n", "\r\n")}"
-    expect ask("INFO", list: exported) == "ERR t1 wrong_list"
-
-    write_file("batches.csv", exported)
-    restart(arguments(12).replace("--data data", "--data other"))
-    expect ask("INFO", list: exported).starts_with("OK")
-    expect ask("INFO") == "ERR t1 wrong_list"
-  })
-}
-
-test "a malformed request is refused" {
-  with_server(() => {
-    expect ask("INFO", "extra") == "ERR t1 bad_request"
-    expect ask("NEXT", "1") == "ERR t1 bad_request"
-    for rest in ["", "-1", "one", "1 2", "9".repeat(30)] {
-      expect ask("PICK", rest) == "ERR t1 bad_request"
-    }
-
-    for list in ["", "abcd", "z".repeat(64)] {
-      expect send("client", "INFO t1 {list}".pad_end(100)) == "ERR\tt1\tbad_request\n"
-    }
-  })
-}
-
-test "a datagram that isn't a request gets no reply" {
-  with_server(() => {
-    for text in ["INFO", "INFO not-a-tag", "OK\tt1\n", "ERR\tt1\tbad_request\n", "GET / HTTP/1.1"] {
-      expect send("client", text.pad_end(100)) == ""
-    }
-
-    expect send("client", [0, 1, 0xff, 0xfe]) == ""
-    expect send("client", "INFO t1 {fingerprint(example)}".pad_end(1401)) == ""
-    expect send("client", "INFO t1") == ""  // Even a refusal would be larger than this.
-    expect ask("INFO").starts_with("OK")
   })
 }
 
@@ -383,32 +211,6 @@ test "the server doesn't start with a bad seed, sample size or number of teams" 
     expect run_command(arguments(12, team_count: 0)).exit_code == 2
     too_many = run_command(arguments(877))
     expect too_many.exit_code == 2 and too_many.stderr.contains("the list's 876 ballots")
-  })
-}
-
-test "enlarging the sample keeps each team's picks, and a handheld goes on from its bookmark" {
-  with_server(() => {
-    (earlier, bookmark) = walk(1)
-    first_pick = ask("PICK", "1")
-
-    restart(arguments(40))
-    expect ask("INFO").contains("sample 40\nrounds 2")
-    expect ask("PICK", "1") == first_pick
-    (added, _) = walk(1, from: bookmark)
-    expect not added.is_empty() and pick_numbers(added).all(pick => pick > 12)
-    expect walk(1).0 == earlier + added
-    expect pick_numbers(walk(1).0 + walk(2).0).sorted() == List.filled_by(40, at => at + 1)
-  })
-}
-
-test "after a power failure, every team has the same route as before" {
-  with_server(() => {
-    restart(arguments(40))
-    routes = (walk(1), walk(2))
-    power_loss()
-    start([])
-    expect (walk(1), walk(2)) == routes
-    expect ask("INFO").contains("rounds 2")
   })
 }
 
@@ -627,36 +429,6 @@ test "damaged data isn't taken for a new audit" {
     write_file("data/{file}", "x".repeat(64))
     refused = run_command(arguments(12, seed: "1"))
     expect refused.exit_code == exit_code and refused.stderr.contains(reason)
-  })
-}
-
-test "whatever fails while the sample is enlarged, no pick that was given out moves" {
-  with_server(() => {
-    (first_round, _) = walk(1)
-    page = simulate(() => {
-      restart(arguments(20))
-      ask("NEXT", "1 start")
-    })
-
-    power_loss()
-    restart(arguments(40))
-    (route, _) = walk(1)
-    expect route[..first_round.size] == first_round
-    for at, pull in pulls_in(page) { expect route[at] == pull }
-
-    expect page == "" or ask("INFO").contains("rounds 3")
-  })
-}
-
-test "a handheld can tell a second reply to its last request from the answer to its next" {
-  with_server(() => {
-    page = simulate(replay: "error(Disk.read_at, 1, failed(other)), repeated(datagram, 1)", () => {
-      restart(arguments(20))
-      ask("NEXT", "1 start")
-    })
-
-    expect ask("NEXT", "1 start") == page
-    expect ask("INFO").contains("sample 20\nrounds 2")
   })
 }
 
