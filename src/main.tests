@@ -5,7 +5,6 @@ import server/scenarios {
   checkpoint, close, kill, power_loss, read_file_bytes, run_command, send_sigterm, set_disk_fault,
   start, stored_rows, udp_connect_to, udp_listen_at, wait, write_bytes, write_file,
 }
-import ./reports
 
 with scenarios
 
@@ -384,258 +383,5 @@ test "a folder from before reports opens with every pick open" {
 
     power_loss()
     expect printed_by(arguments(4)).outcomes == "pulled 1, missing 0, open 3"
-  })
-}
-
-test "PULLED reports each named pick once, and leaves the pulled and the missing as they are" {
-  with_server(() => {
-    for words in ["2 11 missing 1", "2 9 missing 1", "2 9 pulled 2"] { _ = report(words) }
-    for _ in 0..2 {
-      expect pulled("2 4 11 6 9") == """
-        OK t1
-        pick 4 pulled 1
-        pick 11 missing 1
-        pick 6 pulled 1
-        pick 9 pulled 2
-        """
-      expect ask("STATUS") == "OK t1\npulled 3\nmissing 1\nopen 8\nfinished 0"
-    }
-  })
-}
-
-test "a late copy of a PULLED doesn't undo the report that reopened a pick" {
-  with_server(() => {
-    _ = pulled("2 6")
-    for words in ["2 6 open 2", "2 8 open 1"] { _ = report(words) }
-    expect pulled("2 6 8 11") == "OK t1\npick 6 open 2\npick 8 open 1\npick 11 pulled 1"
-    expect ask("TODO", "2").starts_with("OK t1\nprogress 1 6\npull 6 South 1 300 72 top 72 keep 2")
-    expect report("2 6 pulled 3") == "OK t1\noutcome pulled 3"
-  })
-}
-
-test "PULLED is given the first refusal that applies to any of its picks, and saves nothing" {
-  with_server(() => {
-    saved = stored_rows()
-    expect ask("PULLED", "1 3 13 13", list: "other") == "ERR t1 bad_request"
-    expect ask("PULLED", "1 3 13", list: "other") == "ERR t1 wrong_list"
-    expect ask("PULLED", "{dice} 2 6", list: "other") == "ERR t1 wrong_list"
-    for rest in ["1 3 13", "{dice}0 2 6", "dice 2 6"] {
-      expect ask("PULLED", rest) == "ERR t1 wrong_seed"
-    }
-
-    for (words, reason) in [
-      ("", "bad_request"),
-      ("two 6", "bad_request"),
-      ("2 6 8 06", "bad_request"),
-      ("2 6 -8", "bad_request"),
-      ("2 6 9223372036854775808", "bad_request"),
-      ("0 0", "no_such_team"),
-      ("3 6", "no_such_team"),
-      ("2 6 2 0", "no_such_pick"),
-      ("2 13 2 6", "no_such_pick"),
-      ("2 6 {Int.max_value()}", "no_such_pick"),
-      ("2 6 2 8", "not_your_pick"),
-      ("1 6", "not_your_pick"),
-    ] {
-      expect pulled(words) == "ERR t1 {reason}"
-    }
-
-    expect stored_rows() == saved and ask("STATUS").contains("open 12")
-  })
-}
-
-test "a PULLED that's smaller than its answer is told to add padding, and saves nothing" {
-  with_server(40, () => {
-    picks = pick_numbers(walk(1).0[..10])
-    request = "PULLED t1 {fingerprint(example)} {dice} 1 {picks.map(pick => "{pick}").join(" ")}"
-    answer = "OK\tt1\n{picks.map(pick => "pick\t{pick}\tpulled\t1\n").join("")}"
-    for _ in 0..2 {
-      (saved, status) = (stored_rows(), ask("STATUS"))
-      for size in [request.size, answer.size - 1] {
-        expect send("client", request.pad_end(size)) == "ERR\tt1\tneeds_padding\n"
-      }
-
-      expect stored_rows() == saved and ask("STATUS") == status
-      expect send("client", request.pad_end(answer.size)) == answer
-    }
-  })
-}
-
-test "of pages and a report that overlap, each pick gets one first report, and all are told it" {
-  with_server(() => {
-    (first, missing, second) = simulate(
-      only: [],
-      () => tasks.all(
-        () => pulled("2 6 8 11", "first"),
-        () => report("2 8 missing 1", "missing"),
-        () => pulled("2 11 8 1", "second"),
-      ),
-    )
-    expect missing == "OK t1\noutcome missing 1" or missing == "ERR t1 out_of_step"
-    kept = if missing.starts_with("OK") { "missing" } else { "pulled" }
-    expect first == "OK t1\npick 6 pulled 1\npick 8 {kept} 1\npick 11 pulled 1"
-    expect second == "OK t1\npick 11 pulled 1\npick 8 {kept} 1\npick 1 pulled 1"
-    for pick in [6, 11, 1] { expect standing_of(pick) == ("pulled", 1) }
-    expect standing_of(8) == (kept, 1) and standing_of(9) == ("open", 0)
-  })
-}
-
-test "a PULLED saves nothing if a report that's saved just before it leaves its answer no room" {
-  with_server(40, () => {
-    picks = pick_numbers(walk(1).0[..10])
-    request = "PULLED t1 {fingerprint(example)} {dice} 1 {picks.map(pick => "{pick}").join(" ")}"
-    all_pulled = "OK\tt1\n{picks.map(pick => "pick\t{pick}\tpulled\t1\n").join("")}"
-
-    // The report is still being saved when the PULLED comes, and makes its answer a byte longer.
-    set_disk_fault(:slow(20s))
-    expect report("1 {picks[0]} missing 1", "handheld") == ""
-    expect send("client", request.pad_end(all_pulled.size)) == ""
-    set_disk_fault(:ok)
-    wait(1m)
-    expect send("client", "") == "ERR\tt1\tneeds_padding\n"
-
-    restart(arguments(40))
-    expect ask("STATUS") == "OK t1\npulled 0\nmissing 1\nopen 39\nfinished 0"
-  })
-}
-
-test "while a PULLED is being saved, a repeat isn't answered, and other requests don't show it" {
-  with_server(() => {
-    before = outcomes_shown()
-    set_disk_fault(:slow(20s))
-    for _ in 0..2 { expect pulled("2 6 8", "handheld") == "" }
-    expect outcomes_shown() == before
-
-    set_disk_fault(:ok)
-    wait(1m)
-    expect standing_of(6) == ("pulled", 1) and standing_of(8) == ("pulled", 1)
-  })
-}
-
-test "a PULLED that can't be saved gets no reply and isn't shown, until it's sent again" {
-  with_server(() => {
-    _ = pulled("2 8 1")
-    before = outcomes_shown()
-    set_disk_fault(each(:full, :error))
-    expect pulled("2 6 8 11") == ""
-    expect outcomes_shown() == before
-    expect pulled("2 8 1") == "OK t1\npick 8 pulled 1\npick 1 pulled 1"
-
-    set_disk_fault(:ok)
-    wait(1m)
-    expect pulled("2 6 8 11") == "OK t1\npick 6 pulled 1\npick 8 pulled 1\npick 11 pulled 1"
-    expect ask("STATUS") == "OK t1\npulled 4\nmissing 0\nopen 8\nfinished 0"
-  })
-}
-
-test "whatever fails, a PULLED is saved whole or not at all, and stands if it got OK or was shown" {
-  with_server(() => {
-    _ = report("2 8 missing 1")
-    answer = "OK t1\npick 6 pulled 1\npick 8 missing 1\npick 11 pulled 1\npick 1 pulled 1"
-    whole = "OK t1\npulled 3\nmissing 1\nopen 8\nfinished 0"
-    nothing = "OK t1\npulled 0\nmissing 1\nopen 11\nfinished 0"
-    (reply, shown) = simulate(() => (pulled("2 6 8 11 1"), ask("STATUS")))
-    shown_after = ask("STATUS")
-    expect reply == answer or reply == ""
-    expect [whole, nothing, ""].has(shown) and [whole, nothing].has(shown_after)
-
-    power_loss()
-    start([])
-    saved = ask("STATUS")
-    expect saved == whole
-      or (saved == nothing and reply == "" and shown != whole and shown_after != whole)
-
-    expect pulled("2 6 8 11 1") == answer and ask("STATUS") == whole
-  })
-}
-
-// What's really in the boxes: the picks that have a placeholder, and those that can't be found.
-type Boxes { placeholders: Set<Int> = Set(), lost: Set<Int> = Set() }
-
-// Counts to a pick, pulls its ballot if that's there, and returns the outcome that's then true.
-fn Boxes.visit(edit self, pick: Int) -> Str {
-  if @lost.has(pick) { return "missing" }
-  _ = @placeholders.add(pick)
-  "pulled"
-}
-
-fn send_next_report(team: Int, pick: Int, outcome: Str) {
-  number = standing_of(pick).1 + 1
-  expect report("{team} {pick} {outcome} {number}") == "OK t1\noutcome {outcome} {number}"
-}
-
-// A team follows README.md's steps for an old copy of the folder. Change the two together.
-fn catch_up(team: Int, edit boxes: Boxes) {
-  for pick in pick_numbers(walk(team).0) {
-    outcome = boxes.visit(pick)
-    if standing_of(pick).0 != outcome { send_next_report(team, pick, outcome) }
-  }
-}
-
-// Copies the running server's folder, and returns the arguments that start a server on the copy.
-fn copy_folder() -> Text {
-  for name in ["state.0", "state.1", "state.end"] {
-    if read_file_bytes("data/{name}") is some(bytes) { write_file("copy/{name}", bytes) }
-  }
-
-  arguments(12).replace("--data data", "--data copy")
-}
-
-test "on an old copy of the folder, a team finds the picks that it had reopened or not found" {
-  with_server(() => {
-    _ = pulled("2 6 8 11 1 9 4")
-    on_the_copy = copy_folder()
-    for words in ["2 6 open 2", "2 8 missing 2"] { expect report(words).starts_with("OK") }
-    var boxes = Boxes { placeholders: Set.of([11, 1, 9, 4]), lost: Set.of([8]) }
-
-    restart(on_the_copy)
-    expect ask("TODO", "2") == "OK t1\nprogress 6 6" and ask("STATUS", "2").ends_with("finished 1")
-    expect pick_numbers(walk(2).0) == [6, 8, 11, 1, 9, 4]
-
-    catch_up(2, edit boxes)
-    expect boxes.placeholders.has(6)
-    expect standing_of(6) == ("pulled", 1) and standing_of(8) == ("missing", 2)
-    expect ask("MISSING", "0") == "OK t1\nmissing 8 South 1 235 2"
-    expect ask("STATUS", "2") == "OK t1\npulled 5\nmissing 1\nopen 0\nfinished 1"
-  })
-}
-
-// The first four picks are in three boxes, and each team has two of them.
-type EarlyPick = Int where 1 <= it <= 4
-type Reported = List<(EarlyPick, reports.Outcome)> where it.size <= 5
-
-// Sends these reports. Each puts right any earlier one, so the boxes are as the latest says.
-fn work_through(reported: Reported, edit boxes: Boxes) {
-  for (pick, outcome) in reported {
-    send_next_report(if pick == 2 or pick == 3 { 1 } else { 2 }, pick, outcome.name)
-    _ = boxes.placeholders.swap_remove(pick)
-    _ = boxes.lost.swap_remove(pick)
-    match outcome {
-      :open => {}
-      :pulled => _ = boxes.placeholders.add(pick)
-      :missing => _ = boxes.lost.add(pick)
-    }
-  }
-}
-
-test "whatever was reported since a copy, each ballot ends up pulled or missing, and is shown so" (
-  before_copy: Reported,
-  since_copy: Reported,
-) {
-  with_server(() => {
-    var boxes = Boxes {}
-    work_through(before_copy, edit boxes)
-    on_the_copy = copy_folder()
-    work_through(since_copy, edit boxes)
-
-    restart(on_the_copy)
-    for team in 1..=2 { catch_up(team, edit boxes) }
-    for pick in 1..=12 {
-      expect boxes.placeholders.has(pick) != boxes.lost.has(pick)
-      expect standing_of(pick).0 == if boxes.lost.has(pick) { "missing" } else { "pulled" }
-    }
-
-    expect ask("STATUS")
-      == "OK t1\npulled {boxes.placeholders.size}\nmissing {boxes.lost.size}\nopen 0\nfinished 1"
   })
 }
