@@ -7,8 +7,8 @@ pub const example: Str = embed "../example/batches.csv"
 
 pub const dice = "3546311556112163624615351222"
 
-pub fn arguments(size: Int, seed: Str = dice, team_count: Int = 2) -> Text {
-  places = "--listen 127.0.0.1:8090 --batches batches.csv --data data"
+pub fn arguments(size: Int, seed: Str = dice, team_count: Int = 2, folder: Str = "data") -> Text {
+  places = "--listen 127.0.0.1:8090 --batches batches.csv --data {folder}"
   "{places} --seed {seed} --sample {size} --teams {team_count}"
 }
 

@@ -29,6 +29,8 @@ test "a start that's refused for its list says why and where, and begins no audi
     ("box,batch,ballots,note\nA,1,50,\nB,1,50,\"a\rb\"\n", "line 3: a row must be one line"),
     ("{example}South,-,176\n", "line 6: a name needs a letter or digit"),
     ("{example}W\u{2043}1,1,5\nW-1,2,5\n", "line 7: an earlier line spells this box's name"),
+    ("box,batch,ballots\nA,1,50\n,,\n", "line 3: a name needs a letter or digit"),
+    (example.replace("\n", "\r"), "a CR isn't followed by an LF, on line 1"),
     ("box,batch,ballots,ballots\nNorth,1,200,200\n", "line 1: two columns have the same name"),
   )
   with_list(list, () => {
@@ -49,6 +51,16 @@ test "a list with ditto marks for boxes is refused, though its total is right" {
   ditto = `""""`
   with_list("box,batch,ballots\nNorth,1,200\n{ditto},2,176\nSouth,1,300\n{ditto},3,200\n", () => {
     expect refusal_of("{arguments(12)} --ballots 876").contains("line 3: a name needs a letter")
+  })
+}
+
+test "a name may have 40 bytes and no more, even in a list that's saved untidily" {
+  opening = "\u{feff}\nbox,batch,ballots\nA,1,050\n"
+  longest = "é".repeat(20)
+  with_list("{opening}{longest}x,1,5", () => {
+    expect refusal_of(arguments(12)).contains("line 4: a name needs")
+    write_file("batches.csv", "{opening}{longest},1,5")
+    expect printed_by(arguments(12)).totals == "boxes 2, batches 2, ballots 55"
   })
 }
 
@@ -108,6 +120,14 @@ test "a list that's cut short is refused only if its total is given" {
     }
 
     expect printed_by(arguments(12)).totals == "boxes 3, batches 4, ballots 696"
+  })
+}
+
+test "a batch that a thousands separator has shrunk is refused only if the total is given" {
+  with_list("box,batch,ballots,note\nA,1,1,200\nB,1,50,\n", () => {
+    expect refusal_of("{arguments(12)} --ballots 1250")
+      .contains("--ballots is 1250, but the list has 51")
+    expect printed_by(arguments(12)).totals == "boxes 2, batches 2, ballots 51"
   })
 }
 

@@ -36,7 +36,7 @@ fn copy_folder() -> Text {
     if read_file_bytes("data/{name}") is some(bytes) { write_file("copy/{name}", bytes) }
   }
 
-  arguments(12).replace("--data data", "--data copy")
+  arguments(12, folder: "copy")
 }
 
 // The first four picks are in three boxes, and each team has two of them.

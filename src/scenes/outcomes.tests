@@ -1,6 +1,8 @@
 // What STATUS, TODO and MISSING say of the picks' outcomes.
 import server/scenarios
-import ../main { arguments, ask, pick_numbers, printed_by, report, walk, with_server }
+import ../main {
+  example, told, with_list, arguments, ask, pick_numbers, printed_by, report, walk, with_server,
+}
 
 with scenarios
 
@@ -15,6 +17,21 @@ test "STATUS counts every pick as open at first" {
     for rest in ["-1", "one", "1 2"] { expect ask("STATUS", rest) == "ERR t1 bad_request" }
 
     expect printed_by(arguments(12)).outcomes == "pulled 0, missing 0, open 12"
+  })
+}
+
+test "in a full count with more teams than boxes, the teams with no box have finished" {
+  with_list(example, arguments(876, team_count: 5), () => {
+    last_pick = ask("PICK", "876")
+    for line in ["draw 5635", "ballot 94", "box North", "count top 94", "team 1"] {
+      expect last_pick.contains("\n{line}\n")
+    }
+
+    for (team, open, finished) in [(1, 376, 0), (2, 300, 0), (3, 200, 0), (4, 0, 1), (5, 0, 1)] {
+      expect told("STATUS {team}") == "pulled 0 / missing 0 / open {open} / finished {finished}"
+    }
+
+    expect told("TODO 5") == "progress 0 0"
   })
 }
 

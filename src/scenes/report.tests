@@ -57,6 +57,16 @@ test "a report is given the first refusal that applies, and saves nothing" {
   })
 }
 
+// This is why a handheld mustn't number ahead, as NOTES.md's rule 13 says.
+test "a late copy of an out_of_step report is saved if its number has become the next one" {
+  with_server(() => {
+    expect report("2 8 pulled 2") == "ERR t1 out_of_step"
+    expect report("2 8 missing 1") == "OK t1\noutcome missing 1"
+    expect report("2 8 pulled 2") == "OK t1\noutcome pulled 2"
+    expect ask("MISSING", "0") == "OK t1"
+  })
+}
+
 test "a report that isn't padded is still longer than its answer" {
   with_server(() => {
     expect send("client", "REPORT t {fingerprint(example)} {dice} 2 6 missing 1")

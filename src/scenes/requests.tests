@@ -1,6 +1,6 @@
 // What's true of every request: its form, its padding and its list.
 import server/scenarios { write_file }
-import ../main { arguments, ask, dice, example, fingerprint, restart, send, with_server }
+import ../main { told, arguments, ask, dice, example, fingerprint, restart, send, with_server }
 
 with scenarios
 
@@ -16,6 +16,19 @@ test "INFO describes the audit" {
       rounds 1
       teams 2
       """
+  })
+}
+
+test "a request may have leading zeros, a hash in capitals, and tabs or a line feed for spaces" {
+  with_server(() => {
+    list = fingerprint(example)
+    answer = send("client", "PICK t1 {list} 6".pad_end(1400))
+    expect answer.starts_with("OK\tt1\npick\t6\n")
+    for request in ["PICK t1 {list.upper_ascii()} 006", "PICK\tt1\t{list}\t6\n"] {
+      expect send("client", request.pad_end(1400)) == answer
+    }
+
+    expect told("REPORT S 02 06 missing 01") == "outcome missing 1"
   })
 }
 
@@ -39,6 +52,10 @@ test "a datagram that isn't a request gets no reply" {
       expect send("client", text.pad_end(100)) == ""
     }
 
+    for opening in ["pick t1", "PICK {"t".repeat(17)}"] {
+      expect send("client", "{opening} {fingerprint(example)} 6".pad_end(1400)) == ""
+    }
+
     expect send("client", [0, 1, 0xff, 0xfe]) == ""
     expect send("client", "INFO t1 {fingerprint(example)}".pad_end(1401)) == ""
     expect send("client", "INFO t1") == ""  // Even a refusal would be larger than this.
@@ -52,6 +69,20 @@ test "a request that's smaller than its answer is told to add padding" {
     answer = send("client", request.pad_end(1400))
     expect send("client", request.pad_end(answer.size)) == answer
     expect send("client", request.pad_end(answer.size - 1)) == "ERR\tt1\tneeds_padding\n"
+  })
+}
+
+test "a request needs just as many bytes as its answer, so STATUS needs no padding" {
+  with_server(() => {
+    list = fingerprint(example)
+    for (request, size) in [("NEXT t1 {list} 2 start", 251), ("TODO t1 {list} 2", 247)] {
+      answer = send("client", request.pad_end(1400))
+      expect answer.starts_with("OK") and send("client", request.pad_end(size)) == answer
+      expect send("client", request.pad_end(size - 1)) == "ERR\tt1\tneeds_padding\n"
+    }
+
+    expect send("client", "STATUS t1 {list}")
+      == "OK\tt1\npulled\t0\nmissing\t0\nopen\t12\nfinished\t0\n"
   })
 }
 
@@ -70,7 +101,7 @@ test "a list is known by its file's exact bytes" {
     expect ask("INFO", list: exported) == "ERR t1 wrong_list"
 
     write_file("batches.csv", exported)
-    restart(arguments(12).replace("--data data", "--data other"))
+    restart(arguments(12, folder: "other"))
     expect ask("INFO", list: exported).starts_with("OK")
     expect ask("INFO") == "ERR t1 wrong_list"
   })

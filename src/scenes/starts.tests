@@ -1,8 +1,11 @@
 // Starting and stopping. A start that's refused, or that fails, leaves the saved audit as it was.
+import io
 import server/scenarios {
   checkpoint, close, run_command, send_sigterm, set_disk_fault, udp_listen_at, write_file,
 }
-import ../main { arguments, ask, dice, example, restart, walk, with_server }
+import ../main {
+  refusal_of, told, with_list, arguments, ask, dice, example, restart, walk, with_server,
+}
 
 with scenarios
 
@@ -37,6 +40,30 @@ test "the server doesn't start on terms that would change an earlier pick" {
     write_file("batches.csv", example)
     restart(arguments(12))
     expect walk(1) == route
+  })
+}
+
+test "leading zeros make another seed" {
+  with_list(example, arguments(12, seed: "007"), () => {
+    expect told("PICK 1").contains("/ input 007,1 /") and told("PICK 1").contains("/ ballot 411 /")
+
+    restart(arguments(12, seed: "7", folder: "other"))
+    expect told("PICK 1").contains("/ input 7,1 /") and told("PICK 1").contains("/ ballot 496 /")
+
+    send_sigterm()
+    expect refusal_of(arguments(12, seed: "007", folder: "other"))
+      .contains("the saved audit's seed is 7")
+  })
+}
+
+test "with DATA_THERE, a folder that doesn't exist isn't taken for a new audit" {
+  with_list(example, () => {
+    mistyped = arguments(12, folder: "dada")
+    expect refusal_of("DATA_THERE=1 {mistyped}").contains("DATA_THERE")
+    expect not io.list_names(".").has("dada")
+
+    restart(mistyped)
+    expect io.list_names(".").has("dada")
   })
 }
 
