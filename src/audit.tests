@@ -1,10 +1,10 @@
-import ./batch_list
+import ./fixtures { audit_of }
 
 // A box's rows are spread through the list, which always has some ballots.
-fn list_of(sizes: [u8]) -> BatchList {
+fn list_of(sizes: [u8]) -> Text {
   var text = "box,batch,ballots\nbox 0,first,9\n"
   for at, size in sizes { text.add("box {at % 7},{at},{size % 12}\n") }
-  batch_list.parse(text)
+  text
 }
 
 // Follows every route through stacks of numbered ballots, and leaves a placeholder of 0 for each
@@ -33,7 +33,7 @@ test "teams that follow their routes come back with exactly the sample" (
   team_count: u8,
   additions: List<u8>,
 ) {
-  var audit = Audit(list_of(sizes), "{seed}", Int(team_count % 5) + 1)
+  var audit = audit_of([], list_of(sizes), "{seed}", Int(team_count % 5) + 1)
   for addition in additions {
     size = audit.sample.picks.size + addition % 20 + 1
     if size <= audit.list.ballot_count { audit.add_round(size) }

@@ -2,10 +2,7 @@
 // and clock.
 import sha256
 import server/scenarios { checkpoint, run_command, start, udp_connect_to, write_bytes, write_file }
-
-pub const example: Str = embed "../example/batches.csv"
-
-pub const dice = "3546311556112163624615351222"
+import ./fixtures { audit_of, dice, example }
 
 pub fn arguments(size: Int, seed: Str = dice, team_count: Int = 2, folder: Str = "data") -> Text {
   places = "--listen 127.0.0.1:8090 --batches batches.csv --data {folder}"
@@ -63,7 +60,7 @@ pub fn refusal_of(command_line: Str) -> Text {
 // It saves an audit of the example, with rounds of 4 and 6 picks.
 fn other_build(name: Str) -> u8 {
   first_changed = name.to_int() else panic("the program's name is a number")
-  var audit = Audit(batch_list.parse(example) catch _ { return 1 }, dice, 2)
+  var audit = audit_of([]) catch _ { return 1 }
   wanted = Terms { list: audit.list.fingerprint, seed: dice, team_count: 2 }
   {
     with saved_state.Store = database.open_in("data") {

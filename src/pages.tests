@@ -1,7 +1,6 @@
 import ./batch_list { Location }
-import ./sample { Seed }
+import ./fixtures { audit_of, example }
 import ./stacks
-import ./teams { TeamCount }
 
 // A route that makes this many pulls from each box in turn.
 fn route_of(pulls_per_box: [Int], round: Size = 1) -> List<Pull> {
@@ -25,18 +24,6 @@ test "a box is closed at the end of a round, even if the next round begins with 
   expect List.filled_by(4, at => closes_box(route, at)) == [false, true, false, true]
 }
 
-fn audit_of(
-  rounds: [SampleSize],
-  seed: Seed = "1",
-  team_count: TeamCount = 2,
-  last_size: Int = 50,
-) -> Audit {
-  list = batch_list.parse("box,batch,ballots\nA,1,50\nB,1,50\nC,1,{last_size}")
-  var audit = Audit(list, seed, team_count)
-  for size in rounds { audit.add_round(size) }
-  audit
-}
-
 test "every bookmark still works after the sample is enlarged" {
   (before, after) = (audit_of([30]), audit_of([30, 90]))
   for team, route in before.teams.routes {
@@ -52,7 +39,7 @@ test "a bookmark doesn't work for another team, or in another audit" {
   expect pulls_done(audit_of([31]), 0, mark) is none
   expect pulls_done(audit_of([30], seed: "2"), 0, mark) is none
   expect pulls_done(audit_of([30], team_count: 3), 0, mark) is none
-  expect pulls_done(audit_of([30], last_size: 51), 0, mark) is none
+  expect pulls_done(audit_of([30], example.replace("West,1,200", "West,1,201")), 0, mark) is none
 }
 
 test "a bookmark works in an audit with other rounds only up to the first round that differs" {
@@ -76,7 +63,10 @@ test "a bookmark works in an audit with other rounds only up to the first round 
 }
 
 // Handhelds keep their bookmarks when the server is upgraded. This one was worked out in Python.
-expect bookmark(audit_of([30, 90]), 0, 25) == "25-bf8a44a4"
+test "a bookmark is the one that earlier builds gave" {
+  audit = audit_of([30, 90], "box,batch,ballots\nA,1,50\nB,1,50\nC,1,50", seed: "1")
+  expect bookmark(audit, 0, 25) == "25-bf8a44a4"
+}
 
 test "a bookmark that's been altered doesn't work" {
   audit = audit_of([30])

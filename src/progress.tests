@@ -1,11 +1,9 @@
-import ./batch_list
+import ./fixtures { audit_of }
 import ./reports { unreported }
 
 // The only box goes to the first of two teams. Its rounds have picks 1 and 2, and then 3.
 fn unreported_audit() -> Progress {
-  var audit = Audit(batch_list.parse("box,batch,ballots\nA,1,50"), "1", 2)
-  for size in [2, 3] { audit.add_round(size) }
-  Progress(audit, List.filled(3, unreported))
+  Progress(audit_of([2, 3], "box,batch,ballots\nA,1,50"), List.filled(3, unreported))
 }
 
 test "a round is finished once it and all before it have no open pick" {

@@ -1,11 +1,10 @@
 import ./batch_list { Location }
+import ./fixtures { audit_of }
 import ./reports { Outcome }
 
 fn audit_with_long_names() -> Progress {
   name = "n".repeat(40)
-  var audit =
-    Audit(batch_list.parse("box,batch,ballots\n{name},{name},1000000"), "9".repeat(100), 1)
-  audit.add_round(30)
+  audit = audit_of([30], "box,batch,ballots\n{name},{name},1000000", "9".repeat(100), 1)
   Progress(audit, List.filled_by(30, at => Report {
     outcome: Outcome.all[at % 3],
     number: Int.max_value(),
@@ -114,9 +113,8 @@ test "TODO, STATUS and MISSING match a plain version, before and after a restart
   changes: List<(u8, u8, Outcome)>,
   after: u8,
 ) {
-  list = batch_list.parse("box,batch,ballots\nA,1,40\nB,1,9\nA,2,30\nC,1,20\nD,1,5\nE,1,12")
-  var audit = Audit(list, "{seed}", Int(team_count % 4) + 1)
-  for size in [3, 40, 60] { audit.add_round(size) }
+  list = "box,batch,ballots\nA,1,40\nB,1,9\nA,2,30\nC,1,20\nD,1,5\nE,1,12"
+  audit = audit_of([3, 40, 60], list, "{seed}", Int(team_count % 4) + 1)
   var latest = List.filled(60, reports.unreported)
   var running = Progress(audit, latest)
   for (first, count, outcome) in changes {

@@ -1,19 +1,4 @@
-import ./batch_list
-import ./sample { SampleSize, Seed }
-import ./teams { TeamCount }
-
-const batches = "box,batch,ballots\nNorth,1,200\nNorth,2,176\nSouth,1,300\nWest,1,200\n"
-
-fn audit_of(
-  rounds: [SampleSize],
-  list: Str = batches,
-  seed: Seed = "3546311556112163624615351222",
-  team_count: TeamCount = 2,
-) -> Audit {
-  var audit = Audit(batch_list.parse(list), seed, team_count)
-  for size in rounds { audit.add_round(size) }
-  audit
-}
+import ./fixtures { audit_of, example }
 
 // Data folders hold these hashes. If this fails, mend the code and not the text.
 test "the text that's hashed is the one that earlier builds hashed" {
@@ -33,11 +18,11 @@ test "the text that's hashed is the one that earlier builds hashed" {
 
 test "a list that's read another way changes the hashes of just the rounds that it affects" {
   hashes = of_each_round(audit_of([4, 6]))
-  renamed = of_each_round(audit_of([4, 6], batches.replace("South", "south")))
+  renamed = of_each_round(audit_of([4, 6], example.replace("South", "south")))
   expect renamed[0] == hashes[0] and renamed[1] != hashes[1]
 
   // This gives every box and batch another index, and no team another pull.
-  expect of_each_round(audit_of([4, 6], batches.replace("ballots\n", "ballots\nEast,1,0\n")))
+  expect of_each_round(audit_of([4, 6], example.replace("ballots\n", "ballots\nEast,1,0\n")))
     == hashes
 }
 

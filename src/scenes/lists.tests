@@ -1,8 +1,9 @@
 // Which batch lists the server starts on, and how `--ballots` and `--boxes` check them.
 import server/scenarios { checkpoint, read_file_bytes, send_sigterm, start, write_file }
+import ../fixtures { example }
 import ../main {
-  arguments, ask, example, pick_numbers, printed_by, pulls_in, refusal_of, restart, with_folder,
-  with_list, with_server,
+  arguments, ask, pick_numbers, printed_by, pulls_in, refusal_of, restart, with_folder, with_list,
+  with_server,
 }
 
 with scenarios

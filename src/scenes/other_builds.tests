@@ -1,8 +1,9 @@
 // Starting on a data folder that another build wrote.
 import server/scenarios { power_loss, run_command, stored_rows }
+import ../fixtures { dice, example }
 import ../main {
-  arguments, ask, dice, example, printed_by, refusal_of, report_each, restart, todo_picks, told,
-  with_folder, with_list,
+  arguments, ask, printed_by, refusal_of, report_each, restart, todo_picks, told, with_folder,
+  with_list,
 }
 
 with scenarios

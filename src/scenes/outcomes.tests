@@ -1,7 +1,8 @@
 // What STATUS, TODO and MISSING say of the picks' outcomes.
 import server/scenarios
+import ../fixtures { example }
 import ../main {
-  example, told, with_list, arguments, ask, pick_numbers, printed_by, report, walk, with_server,
+  arguments, ask, pick_numbers, printed_by, report, told, walk, with_list, with_server,
 }
 
 with scenarios

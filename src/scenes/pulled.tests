@@ -1,9 +1,10 @@
 // PULLED, when it's repeated or refused, when it overlaps others, and when the disk fails.
 import tasks
 import server/scenarios { power_loss, set_disk_fault, start, stored_rows, wait }
+import ../fixtures { dice, example }
 import ../main {
-  arguments, ask, dice, example, fingerprint, outcomes_shown, pick_numbers, pulled, report, restart,
-  send, standing_of, walk, with_server,
+  arguments, ask, fingerprint, outcomes_shown, pick_numbers, pulled, report, restart, send,
+  standing_of, walk, with_server,
 }
 
 with scenarios

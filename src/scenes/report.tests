@@ -1,8 +1,9 @@
 // REPORT, when it's repeated or refused, when it overlaps others, and when the disk fails.
 import tasks
 import server/scenarios { checkpoint, power_loss, set_disk_fault, start, stored_rows, wait }
+import ../fixtures { dice, example }
 import ../main {
-  arguments, ask, dice, example, fingerprint, outcomes_shown, printed_by, report, send, with_server,
+  arguments, ask, fingerprint, outcomes_shown, printed_by, report, send, with_server,
 }
 
 with scenarios

@@ -1,6 +1,7 @@
 // What's true of every request: its form, its padding and its list.
 import server/scenarios { write_file }
-import ../main { told, arguments, ask, dice, example, fingerprint, restart, send, with_server }
+import ../fixtures { dice, example }
+import ../main { arguments, ask, fingerprint, restart, send, told, with_server }
 
 with scenarios
 

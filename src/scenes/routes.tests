@@ -1,7 +1,8 @@
 // PICK and NEXT, in one round and as the sample is enlarged.
 import tasks
 import server/scenarios { power_loss, start }
-import ../main { arguments, ask, dice, pick_numbers, pulls_in, restart, walk, with_server }
+import ../fixtures { dice }
+import ../main { arguments, ask, pick_numbers, pulls_in, restart, walk, with_server }
 
 with scenarios
 

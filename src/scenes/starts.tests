@@ -3,9 +3,8 @@ import io
 import server/scenarios {
   checkpoint, close, run_command, send_sigterm, set_disk_fault, udp_listen_at, write_file,
 }
-import ../main {
-  refusal_of, told, with_list, arguments, ask, dice, example, restart, walk, with_server,
-}
+import ../fixtures { dice, example }
+import ../main { arguments, ask, refusal_of, restart, told, walk, with_list, with_server }
 
 with scenarios
 

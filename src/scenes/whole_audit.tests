@@ -1,8 +1,7 @@
 // One audit of the example, from its first report to its third round.
 import server/scenarios { kill }
-import ../main {
-  arguments, ask, dice, example, printed_by, report_each, todo_picks, told, with_folder, with_list,
-}
+import ../fixtures { dice, example }
+import ../main { arguments, ask, printed_by, report_each, todo_picks, told, with_folder, with_list }
 
 with scenarios
 
