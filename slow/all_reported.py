@@ -8,7 +8,7 @@ import timeit
 from pathlib import Path
 
 sys.path.insert(0, str(Path(__file__).resolve().parent.parent / "test"))
-from largest import Audit
+from harness import LONGEST_SEED, Audit, write_list
 
 REQUESTS = [("TODO", 1), ("STATUS", ""), ("STATUS", 1), ("MISSING", 0), ("PICK", 1)]
 
@@ -19,7 +19,8 @@ def seconds_for(audit, request):
 
 def timings(size):
     """Leaves open only what a search reaches last: the route's last pick, and the sample's."""
-    audit = Audit(f"count-{size}", [(str(at), "1", 1) for at in range(size)], teams=1)
+    name, batches = f"count-{size}", [(str(at), "1", 1) for at in range(size)]
+    audit = Audit(name, write_list(name, batches), LONGEST_SEED, teams=1)
     with audit.running(size):
         route, _ = audit.walk(1)
         *done, last = [pull for pull in route if int(pull[1]) < size - 1]
