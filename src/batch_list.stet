@@ -2,15 +2,11 @@
 // the batches in the order that they're listed, and from the top of each stack to its bottom.
 import csv
 import sha256
-import unicode
+import ./names { Name, label_key }
 import ./stacks { Directions }
 
-// These limits keep a page of picks inside one datagram.
-const max_name_size = 40
+// This limit, and the one on a name, keep a page of picks inside one datagram.
 const max_batch_size = 1_000_000
-
-pub type Name = Text
-  where 1 <= it.size <= max_name_size and not it.chars.any(c => c.is_unsafe_to_print())
 
 pub type BatchSize = Int where 0 <= it <= max_batch_size
 
@@ -98,8 +94,8 @@ pub fn parse(text: Str) -> BatchList {
     }
 
     row = reader.decode<Row>()
-    box_name = parse_name(row.box) else fail BadLine { line, mistake: :bad_name }
-    name = parse_name(row.batch) else fail BadLine { line, mistake: :bad_name }
+    box_name = names.parse(row.box) else fail BadLine { line, mistake: :bad_name }
+    name = names.parse(row.batch) else fail BadLine { line, mistake: :bad_name }
     size = parse_size(row.ballots) else fail BadLine { line, mistake: :bad_size }
 
     // If "a1" and "A1" counted as two boxes, two teams could be sent to the same one.
@@ -124,55 +120,6 @@ fn read_line(edit reader: csv.LineReader, text: Str, line: Size) {
 fn repeats_a_column(headings: [Text]) -> Bool {
   csv.column_names<Row>().any(column => headings.count(heading => heading == column) > 1)
 }
-
-// A cell with no letter or digit, such as a ditto mark, doesn't say which box or batch it means.
-fn parse_name(cell: Str) -> Name? {
-  name = try Name.of(unicode.trim(cell))
-
-  // Unicode calls two of the apostrophes letters, and some invisible characters too.
-  if plain_form(name).chars.any(is_letter_or_numeral) { name } else { none }
-}
-
-fn is_letter_or_numeral(c: Char) -> Bool {
-  unicode.is_letter(c) or unicode.category(c) is :decimal_number | :letter_number | :other_number
-}
-
-// What's left of a name without the differences that a team wouldn't notice on a label: case,
-// the kind and number of spaces, and all that `plain_form` leaves out.
-fn label_key(name: Str) -> Text {
-  // The claims that compare names assume that this returns.
-  claim never panics
-  claim terminates
-
-  unicode.name_key(unicode.words(plain_form(name)).join(" "))
-}
-
-// A name without its invisible characters, the style of each letter, dash or apostrophe, or the
-// dot on an i.
-fn plain_form(name: Str) -> Text {
-  var plain = ""
-  for c in unicode.nfkd(name).chars {
-    if unicode.is_default_ignorable(c) { continue }
-    match c {
-      '\u{2010}'..='\u{2015}' | '\u{2043}' | '\u{2212}' => plain.push('-')
-      '`' | '\u{2bb}' | '\u{2bc}' | '\u{2018}' | '\u{2019}' | '\u{201b}' | '\u{2032}' =>
-        plain.push('\'')
-      // NFKD has made the apostrophe ´ into a space with an acute accent.
-      '\u{301}' if plain.ends_with(" ") => {
-        _ = plain.pop()
-        plain.push('\'')
-      }
-      'I' | 'ı' => plain.push('i')
-      // It has made İ into an I with a dot above, which may come after other accents.
-      '\u{307}' if unicode.trim_where(plain, is_accent).ends_with("i") => {}
-      else => plain.push_char(c)
-    }
-  }
-
-  plain
-}
-
-fn is_accent(c: Char) -> Bool { unicode.category(c) is :nonspacing_mark }
 
 fn parse_size(cell: Str) -> BatchSize? { BatchSize.of(try cell.trim().parse_digits(10)) }
 

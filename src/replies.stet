@@ -5,8 +5,9 @@ part conversations, outcome_pages, proofs/replies
 import codec
 import sha256
 import ./audit { Audit }
-import ./batch_list { BatchList, Name }
+import ./batch_list { BatchList }
 import ./checklist { Checklist }
+import ./names { Name }
 import ./pages
 import ./progress { Place, Progress }
 import ./protocol { Line, Refusal, Reply, Request, Submission, Tag }

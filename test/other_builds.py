@@ -15,7 +15,7 @@ SEED = "3546311556112163624615351222"
 # An edit is a file in src/, some text in it, and that text's replacement.
 OTHER_TIE_BREAK = ("teams.stet", "(-entry.value, entry.key)", "(-entry.value, -Int(entry.key))")
 OTHER_ORDER = ("teams.stet", "is :bottom, directions.count)", "is :bottom, -directions.count)")
-OTHER_NAMES = ("batch_list.stet", "Name.of(unicode.trim(cell))", "Name.of(cell.lower_ascii())")
+OTHER_NAMES = ("names.stet", "Name.of(unicode.trim(cell))", "Name.of(cell.lower_ascii())")
 ROUNDS_MERGED = (
     "audit.stet",
     "  @teams.add_round(pulls)\n",
