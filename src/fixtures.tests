@@ -1,7 +1,7 @@
 // The lists and audits that several modules' tests use.
 import csv
 import ./audit { Audit }
-import ./batch_list { BadLine }
+import ./list_file { BadLine }
 import ./sample { SampleSize, Seed }
 import ./teams { TeamCount }
 
@@ -13,7 +13,7 @@ pub fn with_header(rows: Str) -> Text { "box,batch,ballots\n{rows}" }
 
 // Returns the line that a list is refused at, or none if it's accepted.
 pub fn line_refused(text: Str) -> Int? {
-  _ = batch_list.parse(text) catch e {
+  _ = list_file.parse(text) catch e {
     return match e {
       BadLine(bad) => bad.line
       csv.ParseError(bad) => bad.line
@@ -31,7 +31,7 @@ pub fn audit_of(
   seed: Seed = dice,
   team_count: TeamCount = 2,
 ) -> Audit {
-  var audit = Audit(batch_list.parse(list), seed, team_count)
+  var audit = Audit(list_file.parse(list), seed, team_count)
   for size in rounds { audit.add_round(size) }
   audit
 }

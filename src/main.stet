@@ -12,6 +12,7 @@ import server/saved_state
 import ./audit { Audit }
 import ./batch_list { BatchList }
 import ./checklist { Checklist }
+import ./list_file
 import ./live { Live, Served }
 import ./progress { Progress }
 import ./protocol
@@ -93,7 +94,7 @@ fn load_list(file: Path) -> BatchList {
     }
   }
 
-  batch_list.parse(io.read_text(file, max_list_bytes)) catch e {
+  list_file.parse(io.read_text(file, max_list_bytes)) catch e {
     fail config.exit_error(2, "can't use the batch list: {system.unquoted_line("{e}")}")
   }
 }

@@ -42,12 +42,13 @@ fn plain_form(name: Str) -> Text {
 }
 
 // There's one dash, one apostrophe and one letter i.
-table plain_style(c: Char) -> Char {
-  '\u{2010}'..='\u{2015}' or '\u{2043}' or '\u{2212}' => '-'
-  '`' or '\u{2bb}' or '\u{2bc}' => '\''
-  '\u{2018}' or '\u{2019}' or '\u{201b}' or '\u{2032}' => '\''
-  'I' or 'ı'                    => 'i'
-  else                          => c
+fn plain_style(c: Char) -> Char {
+  match c {
+    '\u{2010}'..='\u{2015}' | '\u{2043}' | '\u{2212}' => '-'
+    '`' | '\u{2bb}' | '\u{2bc}' | '\u{2018}' | '\u{2019}' | '\u{201b}' | '\u{2032}' => '\''
+    'I' | 'ı' => 'i'
+    else => c
+  }
 }
 
 const acute_accent: Char = '\u{301}'

@@ -1,5 +1,5 @@
-import ./batch_list { BadLine, Mistake }
 import ./fixtures { line_refused, with_header }
+import ./list_file { BadLine, Mistake }
 
 // The characters in each of these count as one.
 const apostrophes = "'`\u{b4}\u{2bb}\u{2bc}\u{2018}\u{2019}\u{201b}\u{2032}"
@@ -24,7 +24,7 @@ fn for_each_character(f: fn(Char)) {
 test "a name that's blank, too long or has a control character is refused" {
   name = each("", " ", "\u{200b}", "x".repeat(41), "a\tb")
   row = each("{name},1,5", "A,{name},5")
-  expect batch_list.parse(with_header(row)) fails BadLine { line: 2, mistake: :bad_name }
+  expect list_file.parse(with_header(row)) fails BadLine { line: 2, mistake: :bad_name }
 }
 
 test "a ditto mark isn't the name of a box or a batch" {
@@ -36,14 +36,14 @@ test "a ditto mark isn't the name of a box or a batch" {
     `South,"""",176`,
     "South,-,176",
   )
-  expect batch_list.parse(with_header("North,1,200\n{row}\n")) fails BadLine {
+  expect list_file.parse(with_header("North,1,200\n{row}\n")) fails BadLine {
     line: 3,
     mistake: :bad_name,
   }
 }
 
 test "a name may be in any script, or a word such as ditto" {
-  list = batch_list.parse(with_header("北,一,200\n#7,٣,100\nditto,2,76\n"))
+  list = list_file.parse(with_header("北,一,200\n#7,٣,100\nditto,2,76\n"))
   expect list.boxes == ["北", "#7", "ditto"] and list.ballot_count == 376
 }
 
@@ -67,24 +67,24 @@ type Marks = List<u8> where it.size <= 6
 test "marks make a name only if there's a letter or digit among them" (marks: Marks, at: u8) {
   var parts =
     marks.map(style => one_of("{apostrophes}{dashes}”\u{3003}\u{2033}.#* \u{3164}", style))
-  expect batch_list.parse(with_header("{parts.join("")},1,5")) fails BadLine {
+  expect list_file.parse(with_header("{parts.join("")},1,5")) fails BadLine {
     line: 2,
     mistake: :bad_name,
   }
 
   parts.insert(Int(at) % (parts.size + 1), one_of("a7北٣", at))
-  expect batch_list.parse(with_header("{parts.join("")},1,5")).boxes == [parts.join("").trim()]
+  expect list_file.parse(with_header("{parts.join("")},1,5")).boxes == [parts.join("").trim()]
 }
 
 // Which names are the same.
 
 test "names that differ only in case aren't two boxes, or two batches in a box" {
-  expect batch_list.parse(with_header("A,1,5\na,2,5\n")) fails BadLine {
+  expect list_file.parse(with_header("A,1,5\na,2,5\n")) fails BadLine {
     line: 3,
     mistake: :respelled_box,
   }
 
-  expect batch_list.parse(with_header("A,x,5\nB,x,5\nA,X,6\n")) fails BadLine {
+  expect list_file.parse(with_header("A,x,5\nB,x,5\nA,X,6\n")) fails BadLine {
     line: 4,
     mistake: :repeated_batch,
   }
@@ -92,12 +92,12 @@ test "names that differ only in case aren't two boxes, or two batches in a box" 
 
 test "two names that read the same on a label aren't two boxes, or two batches" {
   other = each("Box\u{a0}A-1", "Box  A-1", "\u{feff}Box A-1", "Box A\u{2013}1", "Box A-\u{ff11}")
-  expect batch_list.parse(with_header("Box A-1,1,200\n{other},2,200\n")) fails BadLine {
+  expect list_file.parse(with_header("Box A-1,1,200\n{other},2,200\n")) fails BadLine {
     line: 3,
     mistake: :respelled_box,
   }
 
-  expect batch_list.parse(with_header("North,Box A-1,200\nNorth,{other},200\n")) fails BadLine {
+  expect list_file.parse(with_header("North,Box A-1,200\nNorth,{other},200\n")) fails BadLine {
     line: 3,
     mistake: :repeated_batch,
   }
@@ -112,12 +112,12 @@ test "one name, typed with other apostrophes, dashes or kinds of i, isn't two" {
   }
 
   for (first, second) in pairs {
-    expect batch_list.parse(with_header("{first},1,200\n{second},2,200\n")) fails BadLine {
+    expect list_file.parse(with_header("{first},1,200\n{second},2,200\n")) fails BadLine {
       line: 3,
       mistake: :respelled_box,
     }
 
-    expect batch_list.parse(with_header("North,{first},200\nNorth,{second},200\n")) fails BadLine {
+    expect list_file.parse(with_header("North,{first},200\nNorth,{second},200\n")) fails BadLine {
       line: 3,
       mistake: :repeated_batch,
     }
@@ -127,9 +127,9 @@ test "one name, typed with other apostrophes, dashes or kinds of i, isn't two" {
 test "no space or invisible character makes a new box, or a name by itself" {
   for_each_character(c => {
     if not c.is_space() and not unicode.is_default_ignorable(c) { return }
-    expect batch_list.parse(with_header("A 1,1,5\n\"A {c}1\",2,5\n")) fails BadLine { line: 3, .. }
+    expect list_file.parse(with_header("A 1,1,5\n\"A {c}1\",2,5\n")) fails BadLine { line: 3, .. }
     mistake: Mistake = if c is '\n' | '\r' { :line_break } else { :bad_name }
-    expect batch_list.parse(with_header("\"{c}\",1,5\n")) fails BadLine { line: 2, mistake }
+    expect list_file.parse(with_header("\"{c}\",1,5\n")) fails BadLine { line: 2, mistake }
   })
 }
 
@@ -210,11 +210,11 @@ test "a list has one box and one batch for each label, or else it's refused" (ro
     is_respelled = spellings.get_or_insert(row.box, box) != box
     if is_respelled or not stacks_seen.add((row.box, row.batch)) {
       mistake: Mistake = if is_respelled { :respelled_box } else { :repeated_batch }
-      expect batch_list.parse(text) fails BadLine { line: at + 2, mistake }
+      expect list_file.parse(text) fails BadLine { line: at + 2, mistake }
       return
     }
   }
 
-  list = batch_list.parse(text)
+  list = list_file.parse(text)
   expect list.boxes == spellings.values() and list.batches.size == rows.size
 }
