@@ -2,7 +2,7 @@
 import ./progress { Progress }
 import ./replies { Change }
 import ./reports { Report }
-import ./terms
+import ./storage
 
 pub shared port Live = Served { change_in, record, reply_to }
 
@@ -43,23 +43,23 @@ fn Served.reply_to(self, datagram: [u8], saved: [Report]) -> Text? {
 // Returns the latest report of each pick that a change names, once it's on disk.
 fn save(change: Change) -> List<Report> {
   // Only this change is saved, and the result is what the store returned.
-  claim before terms.save_report(pick, report) {
+  claim before storage.save_report(pick, report) {
     change is :report(submission) and pick == submission.pick and report == submission.report
   }
 
-  claim before terms.save_tick_off(saved) { change is :tick_off(asked) and saved == asked }
+  claim before storage.save_tick_off(saved) { change is :tick_off(asked) and saved == asked }
   claim if succeeds {
     match change {
-      :report(_) => last terms.save_report(_, _) returned latest and result == [latest]
-      :tick_off(_) => last terms.save_tick_off(_) returned latest and result == latest
+      :report(_) => last storage.save_report(_, _) returned latest and result == [latest]
+      :tick_off(_) => last storage.save_tick_off(_) returned latest and result == latest
     }
   }
 
-  claim fails == (terms.save_report failed _ or terms.save_tick_off failed _)
+  claim fails == (storage.save_report failed _ or storage.save_tick_off failed _)
 
   match change {
-    :report(submission) => [terms.save_report(submission.pick, submission.report)]
-    :tick_off(tick_off) => terms.save_tick_off(tick_off)
+    :report(submission) => [storage.save_report(submission.pick, submission.report)]
+    :tick_off(tick_off) => storage.save_tick_off(tick_off)
   }
 }
 
@@ -72,9 +72,9 @@ pub fn respond_to(datagram: [u8]) -> Text? {
     last Live.change_in(_) returned some(change) and saved == change
   }
 
-  claim terms.save_tick_off.calls.size <= 1
-  claim never uses terms.save_report except [save]
-  claim never uses terms.save_tick_off except [save]
+  claim storage.save_tick_off.calls.size <= 1
+  claim never uses storage.save_report except [save]
+  claim never uses storage.save_tick_off except [save]
   claim before Live.record(picks, saved) {
     last save(change) returned latest and picks == change.picks() and saved == latest
   }

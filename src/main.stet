@@ -19,7 +19,7 @@ import ./protocol
 import ./route_hashes
 import ./sample { SampleSize, Seed }
 import ./teams { TeamCount }
-import ./terms { Terms, database }
+import ./storage { Terms, database }
 
 const max_list_bytes = 16 << 20
 
@@ -40,18 +40,18 @@ data Datagram { sender: net.Peer, bytes: List<u8> }
 claim never uses Udp except [net.listen_udp, Udp.receive, Udp.close, handle_datagram]
 
 // A round can't be taken back, so only a server that's listening saves one.
-claim before terms.save(_, _, _) { net.listen_udp returned _ }
+claim before storage.save_rounds(_, _, _) { net.listen_udp returned _ }
 
 claim never uses saved_state.Database.change except [
-  terms.save,
-  terms.save_report,
-  terms.save_tick_off,
+  storage.save_rounds,
+  storage.save_report,
+  storage.save_tick_off,
 ]
 
 // What's served is the audit that has been saved, in the rounds and routes that it was saved with.
 claim before serve(_, progress) {
   audit = progress.audit
-  last terms.save(saved, size, hashes) returned round_sizes
+  last storage.save_rounds(saved, size, hashes) returned round_sizes
     and audit.sample.picks.size == size
     and audit.round_sizes == round_sizes
     and audit.list.fingerprint == saved.list
@@ -62,15 +62,15 @@ claim before serve(_, progress) {
 
 // The outcomes that are served begin as the saved ones, and change only as a report is saved.
 claim before serve(_, progress) {
-  last terms.saved_reports(_) returned saved and progress.latest == saved
+  last storage.load_reports(_) returned saved and progress.latest == saved
 }
 
-claim never uses terms.save_report except [live.respond_to]
-claim never uses terms.save_tick_off except [live.respond_to]
+claim never uses storage.save_report except [live.respond_to]
+claim never uses storage.save_tick_off except [live.respond_to]
 claim never uses Live except [live.respond_to]
 
 // Nothing is saved or served from a list that disagrees with a total on the command line.
-claim before terms.save(_, _, _) {
+claim before storage.save_rounds(_, _, _) {
   last cli.read<Options>(_, _, _, _, _) returned options
     and last load_list(_) returned list
     and has_totals(list, options)
@@ -186,13 +186,13 @@ fn serve(socket: net.Socket, take progress: Progress) {
 fn resume_audit(take list: BatchList, options: Options) -> Audit {
   // No server could start again after saving a round that can't be drawn.
   proved require options.sample <= list.ballot_count
-  claim before terms.save(saved, size, _) {
+  claim before storage.save_rounds(saved, size, _) {
     saved == Terms { list: old list.fingerprint, seed: options.seed, team_count: options.teams }
       and size == options.sample
   }
 
   wanted = Terms { list: list.fingerprint, seed: options.seed, team_count: options.teams }
-  round_sizes = terms.plan_rounds(wanted, options.sample) catch terms.Conflict(conflict) {
+  round_sizes = storage.plan_rounds(wanted, options.sample) catch storage.Conflict(conflict) {
     fail config.exit_error(2, "{conflict}. A new audit needs a new --data folder.")
   }
 
@@ -200,7 +200,9 @@ fn resume_audit(take list: BatchList, options: Options) -> Audit {
   for size in round_sizes { audit.add_round(size) }
 
   hashes = route_hashes.of_each_round(audit)
-  saved_sizes = terms.save(wanted, options.sample, hashes) catch terms.OtherRoutes(other) {
+  saved_sizes = storage.save_rounds(
+    wanted, options.sample, hashes,
+  ) catch storage.OtherRoutes(other) {
     fail config.exit_error(2, "{other}. To finish this audit, go back to the earlier build.")
   }
 
@@ -230,7 +232,7 @@ fn main() {
       Console.line("batch list {system.unquoted_line(codec.hex(audit.list.fingerprint))}")
       Console.line(totals_line(audit.list))
       Console.line("round {audit.round_sizes.size}, with {audit.sample.picks.size} picks in all")
-      progress = Progress(audit, terms.saved_reports(options.sample))
+      progress = Progress(audit, storage.load_reports(options.sample))
       Console.line(outcomes_line(progress.by_pick))
       Console.line("listening on {options.listen.line_with_port(port)}")
       serve(socket, progress)

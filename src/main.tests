@@ -71,7 +71,7 @@ fn other_build(name: Str) -> u8 {
           if at + 1 >= first_changed { hash[0] ^= 1 }
         }
 
-        _ = terms.save(wanted, size, hashes) catch terms.OtherRoutes(_) { return 2 }
+        _ = storage.save_rounds(wanted, size, hashes) catch storage.OtherRoutes(_) { return 2 }
       }
     }
   } catch _ {
