@@ -8,7 +8,7 @@ spec data Exchange {
   tag: Tag,
   request: Request,
   progress: Progress,
-  saved: [Report],
+  receipt: Receipt,
   reply: [u8],
 }
 
@@ -18,8 +18,7 @@ spec fn Exchange.is_with(self, audit: Audit) -> Bool {
     and @datagram.size == protocol.max_datagram_size
     and @request.list == audit.list.fingerprint
     and identical(@progress.audit, audit)
-    and @saved.size <= Size.max_items()  // This is true of any list that the server can hold.
-    and reply_to(@progress, @datagram, @saved) is some(text)
+    and reply_to(@progress, @datagram, @receipt) is some(text)
     and @reply == text
 }
 
@@ -126,21 +125,23 @@ pub proof fn todo_lists_only_open_picks(audit: Audit, team: Int, step: Exchange)
 pub proof fn pulled_is_answered_as_saved(
   progress: Progress,
   datagram: [u8],
-  asked: TickOff,
+  change: Change,
+  picks: protocol.NamedPicks,
   before: [Report],
 ) {
-  require datagram.size <= protocol.max_datagram_size and before.size == asked.picks.size
-  require change_in(progress, datagram) is some(:tick_off(passed)) and passed == asked
+  require datagram.size <= protocol.max_datagram_size and before.size == picks.size
+  require reporting.change_in(progress, datagram) == change and change.update == :pulled(picks)
 
-  after = asked.applied_to(before)
-  claim reply_to(progress, datagram, after) is some(reply)
-    and if reply == "ERR\t" + asked.tag + "\tneeds_padding\n" {
-      after == before and datagram.size < protocol.max_datagram_size
+  tag = change.limit.tag
+  receipt = reporting.tick_off(picks, before, change.limit)
+  claim reply_to(progress, datagram, receipt) is some(reply)
+    and if reply == "ERR\t" + tag + "\tneeds_padding\n" {
+      receipt.latest == before and datagram.size < protocol.max_datagram_size
     } else {
       told = protocol.lines_in(reply)
       told.size >= 1
-        and told[0] == ["OK", asked.tag]
-        and tick_off.shows_reports(told[1..], asked.picks, after)
-        and tick_off.is_ticked_off(before, after)
+        and told[0] == ["OK", tag]
+        and reporting.shows_reports(told[1..], picks, receipt.latest)
+        and reporting.is_ticked_off(before, receipt.latest)
     }
 }

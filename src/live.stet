@@ -1,7 +1,8 @@
 // The progress that all requests share. It's a copy of what's on disk, and follows each save.
 import ./progress { Progress }
-import ./replies { Change }
+import ./replies
 import ./reports { Report }
+import ./requests/reporting { Change, Receipt }
 import ./storage
 
 pub shared port Live = Served { change_in, record, reply_to }
@@ -16,9 +17,9 @@ pub fn Served.new(take progress: Progress) -> Served {
 }
 
 fn Served.change_in(self, datagram: [u8]) -> Change? {
-  claim result == replies.change_in(@progress, datagram)
+  claim result == reporting.change_in(@progress, datagram)
 
-  replies.change_in(@progress, datagram)
+  reporting.change_in(@progress, datagram)
 }
 
 // This is one call for all of a save's picks, so that no request is answered in between.
@@ -34,32 +35,32 @@ fn Served.record(edit self, picks: [Int], saved: [Report]) {
   for at, pick in picks { @progress.record(pick, saved[at]) }
 }
 
-fn Served.reply_to(self, datagram: [u8], saved: [Report]) -> Text? {
-  claim result == replies.reply_to(@progress, datagram, saved)
+fn Served.reply_to(self, datagram: [u8], receipt: Receipt) -> Text? {
+  claim result == replies.reply_to(@progress, datagram, receipt)
 
-  replies.reply_to(@progress, datagram, saved)
+  replies.reply_to(@progress, datagram, receipt)
 }
 
-// Returns the latest report of each pick that a change names, once it's on disk.
-fn save(change: Change) -> List<Report> {
+// Returns once the change is on disk.
+fn save(change: Change) -> Receipt {
   // Only this change is saved, and the result is what the store returned.
-  claim before storage.save_report(pick, report) {
-    change is :report(submission) and pick == submission.pick and report == submission.report
+  claim before storage.save_report(pick, report) { change.update == :report(pick, report) }
+  claim before storage.save_pulled(picks, limit) {
+    change.update == :pulled(picks) and limit == change.limit
   }
 
-  claim before storage.save_tick_off(saved) { change is :tick_off(asked) and saved == asked }
   claim if succeeds {
-    match change {
-      :report(_) => last storage.save_report(_, _) returned latest and result == [latest]
-      :tick_off(_) => last storage.save_tick_off(_) returned latest and result == latest
+    match change.update {
+      :report(_, _) => last storage.save_report(_, _) returned latest and result.latest == [latest]
+      :pulled(_) => last storage.save_pulled(_, _) returned receipt and result == receipt
     }
   }
 
-  claim fails == (storage.save_report failed _ or storage.save_tick_off failed _)
+  claim fails == (storage.save_report failed _ or storage.save_pulled failed _)
 
-  match change {
-    :report(submission) => [storage.save_report(submission.pick, submission.report)]
-    :tick_off(tick_off) => storage.save_tick_off(tick_off)
+  match change.update {
+    :report(pick, report) => Receipt { latest: [storage.save_report(pick, report)] }
+    :pulled(picks) => storage.save_pulled(picks, change.limit)
   }
 }
 
@@ -72,20 +73,22 @@ pub fn respond_to(datagram: [u8]) -> Text? {
     last Live.change_in(_) returned some(change) and saved == change
   }
 
-  claim storage.save_tick_off.calls.size <= 1
+  claim storage.save_pulled.calls.size <= 1
   claim never uses storage.save_report except [save]
-  claim never uses storage.save_tick_off except [save]
+  claim never uses storage.save_pulled except [save]
   claim before Live.record(picks, saved) {
-    last save(change) returned latest and picks == change.picks() and saved == latest
+    last save(change) returned receipt
+      and picks == change.update.picks()
+      and saved == receipt.latest
   }
 
   // A report is answered as the store left it, and by then every other request sees it too.
-  claim before Live.reply_to(asked, saved) {
+  claim before Live.reply_to(asked, shown) {
     asked == datagram
       and if Live.change_in returned none {
-        saved.is_empty()
+        shown == Receipt {}
       } else {
-        last save(_) returned latest and saved == latest and Live.record called
+        last save(_) returned receipt and shown == receipt and Live.record called
       }
   }
 
@@ -95,13 +98,13 @@ pub fn respond_to(datagram: [u8]) -> Text? {
     last Live.reply_to(_, _) returned reply and result == reply
   }
 
-  change = Live.change_in(datagram) else return Live.reply_to(datagram, [])
+  change = Live.change_in(datagram) else return Live.reply_to(datagram, Receipt {})
 
   // A save that fails may still have reached the disk, so neither `OK` nor a refusal is sure to be
   // true. The store logs the cause, and the handheld asks again.
-  saved = save(change) catch _ { return none }
+  receipt = save(change) catch _ { return none }
 
   // This is done for a repeat or a refusal too, in case the earlier save was one of those.
-  Live.record(change.picks(), saved)
-  Live.reply_to(datagram, saved)
+  Live.record(change.update.picks(), receipt.latest)
+  Live.reply_to(datagram, receipt)
 }

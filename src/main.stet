@@ -45,7 +45,7 @@ claim before storage.save_rounds(_, _, _) { net.listen_udp returned _ }
 claim never uses saved_state.Database.change except [
   storage.save_rounds,
   storage.save_report,
-  storage.save_tick_off,
+  storage.save_pulled,
 ]
 
 // What's served is the audit that has been saved, in the rounds and routes that it was saved with.
@@ -66,7 +66,7 @@ claim before serve(_, progress) {
 }
 
 claim never uses storage.save_report except [live.respond_to]
-claim never uses storage.save_tick_off except [live.respond_to]
+claim never uses storage.save_pulled except [live.respond_to]
 claim never uses Live except [live.respond_to]
 
 // Nothing is saved or served from a list that disagrees with a total on the command line.

@@ -150,10 +150,10 @@ fn missing_line(progress: Progress, index: Size) -> Line {
   Place { team, at } = progress.places[index]
   location = progress.audit.teams.routes[team][at].location
   list = progress.audit.list
-  proof name_is_one_field(list.boxes[location.box])
-  proof name_is_one_field(list.batches[location.batch].name)
-  proof number_is_one_field(index + 1)
-  proof number_is_one_field(location.position)
+  proof protocol.name_is_one_field(list.boxes[location.box])
+  proof protocol.name_is_one_field(list.batches[location.batch].name)
+  proof protocol.number_is_one_field(index + 1)
+  proof protocol.number_is_one_field(location.position)
   [
     "missing",
     "{index + 1}",

@@ -3,6 +3,7 @@ part proofs/protocol
 
 import codec
 import ./batch_list { Fingerprint }
+import ./names { Name }
 import ./reports { Outcome, Report }
 
 // This fits in one Ethernet or Wi-Fi frame.
@@ -24,11 +25,22 @@ pub type Question =
   | status
   | team_status(team: Int)
   | missing(after: Int)
-  | report(Submission)
-  | pulled(seed: Text, team: Int, picks: NamedPicks)
+  | submit(Submission)
 
-// A report, with the audit, team and pick that it claims to be for.
-pub data Submission { seed: Text, team: Int, pick: Int, report: Report }
+// A REPORT or a PULLED, with the audit and the team that it claims to be from.
+pub data Submission { seed: Text, team: Int, update: Update }
+
+pub type Update = report(pick: Int, report: Report) | pulled(picks: NamedPicks)
+
+pub fn Update.picks(self) -> List<Int> {
+  claim if self is :report(pick, _) { result == [pick] }
+  claim if self is :pulled(picks) { result == picks }
+
+  match self {
+    :report(pick, _) => [pick]
+    :pulled(picks) => copy picks
+  }
+}
 
 // `list` is the batch list that the client is working from.
 pub data Request { list: Fingerprint, question: Question }
@@ -92,23 +104,27 @@ pub spec fn spells(words: [[u8]], request: Request) -> Bool {
         words.size == 4 and words[0] == "STATUS" and words[3].parse_digits(10) == team
       :missing(after) =>
         words.size == 4 and words[0] == "MISSING" and words[3].parse_digits(10) == after
-      :report(Submission { seed, team, pick, report }) => {
-        words.size == 8
-          and words[0] == "REPORT"
-          and words[3] == seed
-          and words[4].parse_digits(10) == team
-          and words[5].parse_digits(10) == pick
-          and words[6] == report.outcome.name
-          and words[7].parse_digits(10) == report.number
-      }
-      :pulled(seed, team, picks) => {
+      :submit(Submission { seed, team, update }) => {
         words.size >= 5
-          and words[0] == "PULLED"
           and words[3] == seed
           and words[4].parse_digits(10) == team
-          and spells_picks(words[5..], picks)
+          and spells_update(words[0], words[5..], update)
       }
     }
+}
+
+// `words` are those after the team.
+spec fn spells_update(verb: [u8], words: [[u8]], update: Update) -> Bool {
+  match update {
+    :report(pick, report) => {
+      verb == "REPORT"
+        and words.size == 3
+        and words[0].parse_digits(10) == pick
+        and words[1] == report.outcome.name
+        and words[2].parse_digits(10) == report.number
+    }
+    :pulled(picks) => verb == "PULLED" and spells_picks(words, picks)
+  }
 }
 
 spec fn spells_picks(words: [[u8]], picks: [Int]) -> Bool {
@@ -146,21 +162,28 @@ fn parse_request(words: [Str]) -> Request? {
     ["STATUS", _, _] => :status
     ["STATUS", _, _, team] => :team_status(try team.parse_digits(10))
     ["MISSING", _, _, after] => :missing(try after.parse_digits(10))
-    ["REPORT", _, _, seed, team, pick, outcome, number] => :report(Submission {
+    ["REPORT" | "PULLED", _, _, seed, team, ..] => :submit(Submission {
       seed,
       team: try team.parse_digits(10),
-      pick: try pick.parse_digits(10),
-      report: Report {
-        outcome: try Outcome.from_name(outcome),
-        number: try number.parse_digits(10),
-      },
+      update: try parse_update(words[0], words[5..]),
     })
-    ["PULLED", _, _, seed, team, ..] =>
-      :pulled(seed, try team.parse_digits(10), try parse_picks(words[5..]))
     else => return none
   }
 
   Request { list: try parse_fingerprint(words[2]), question }
+}
+
+fn parse_update(verb: Str, words: [Str]) -> Update? {
+  claim every update: Update { (result == update) == spells_update(verb, words, update) }
+
+  match (verb, words) {
+    ("REPORT", [pick, outcome, number]) => :report(try pick.parse_digits(10), Report {
+      outcome: try Outcome.from_name(outcome),
+      number: try number.parse_digits(10),
+    })
+    ("PULLED", _) => :pulled(try parse_picks(words))
+    else => none
+  }
 }
 
 fn parse_picks(words: [Str]) -> NamedPicks? {

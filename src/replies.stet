@@ -7,112 +7,17 @@ import sha256
 import ./audit { Audit }
 import ./batch_list { BatchList }
 import ./checklist { Checklist }
-import ./names { Name }
 import ./pages
 import ./progress { Place, Progress }
-import ./protocol { Line, Refusal, Reply, Request, Submission, Tag }
+import ./protocol { Line, Reply, Request, Tag }
 import ./reports { Outcome, Report }
+import ./requests/reporting { Change, Receipt }
 import ./sample
 import ./teams { Pull }
-import ./tick_off { TickOff }
 
-// What a datagram asks to have saved.
-pub type Change = report(Submission) | tick_off(TickOff)
-
-pub fn Change.picks(self) -> List<Int> {
-  claim if self is :report(submission) { result == [submission.pick] }
-  claim if self is :tick_off(tick_off) { result == tick_off.picks }
-
-  match self {
-    :report(submission) => [submission.pick]
-    :tick_off(tick_off) => copy tick_off.picks
-  }
-}
-
-// Returns the change in a datagram, unless it's to be refused whatever has been reported so far.
-pub fn change_in(progress: Progress, datagram: [u8]) -> Change? uses nothing {
-  claim never panics
-  claim terminates
-
-  // Only a pick's own team can report on it, and only with this audit's list and seed.
-  claim if result is some(:report(submission)) {
-    protocol.parse(datagram)?.request is some(request)
-      and request.list == progress.audit.list.fingerprint
-      and request.question == :report(submission)
-      and is_from_its_team(submission, progress.audit)
-  }
-
-  claim if result is some(:tick_off(asked)) {
-    protocol.parse(datagram) is some(envelope)
-      and envelope.request is some(request)
-      and request.list == progress.audit.list.fingerprint
-      and request.question is :pulled(seed, team, picks)
-      and may_report(progress.audit, seed, team, picks)
-      and asked == TickOff { picks, tag: envelope.tag, request_size: datagram.size }
-  }
-
-  // Every such report is passed on.
-  claim every tag: Tag {
-    every request: Request {
-      if protocol.carries(datagram, tag, request)
-          and request.list == progress.audit.list.fingerprint
-          and request.question is :report(submission)
-          and is_from_its_team(submission, progress.audit) {
-        result is some(:report(passed)) and passed == submission
-      }
-    }
-  }
-
-  claim every tag: Tag {
-    every request: Request {
-      if protocol.carries(datagram, tag, request)
-          and request.list == progress.audit.list.fingerprint
-          and request.question is :pulled(seed, team, picks)
-          and may_report(progress.audit, seed, team, picks) {
-        result is some(:tick_off(_))
-      }
-    }
-  }
-
-  envelope = try protocol.parse(datagram)
-  request = try envelope.request
-  if request.list != progress.audit.list.fingerprint { return none }
-  match request.question {
-    :report(submission)
-      if refusal_of(progress, submission.seed, submission.team, [submission.pick]) is none =>
-        :report(submission)
-    :pulled(seed, team, picks) if refusal_of(progress, seed, team, picks) is none =>
-      :tick_off(TickOff { picks, tag: envelope.tag, request_size: datagram.size })
-    else => none
-  }
-}
-
-spec fn is_from_its_team(submission: Submission, audit: Audit) -> Bool {
-  may_report(audit, submission.seed, submission.team, [submission.pick])
-}
-
-// Whether this is the audit's seed, and each of the picks is in this team's route.
-spec fn may_report(audit: Audit, seed: [u8], team: Int, picks: [Int]) -> Bool {
-  route = audit.teams.routes.get(team - 1) else return false
-  seed == audit.sample.seed and every pick in picks {
-    any pull in route { pull.pick == pick }
-  }
-}
-
-// The first reason that applies to any of the picks.
-fn refusal_of(progress: Progress, seed: Str, team: Int, picks: [Int]) -> Refusal? {
-  claim (result is none) == may_report(progress.audit, seed, team, picks)
-
-  if seed != progress.audit.sample.seed { return :wrong_seed }
-  if not progress.has_team(team) { return :no_such_team }
-  if not picks.all(pick => progress.has_pick(pick)) { return :no_such_pick }
-  if picks.any(pick => progress.places[pick - 1].team != team - 1) { return :not_your_pick }
-  none
-}
-
-// Returns none if nothing should be sent. If the datagram has a change, `saved` is the latest
-// report of each pick that it names, as that save left it. `progress` may have newer ones by now.
-pub fn reply_to(progress: Progress, datagram: [u8], saved: [Report] = []) -> Text? uses nothing {
+// Returns none if nothing should be sent. If the datagram has a change, `receipt` is what came of
+// saving it. `progress` may have newer reports by now.
+pub fn reply_to(progress: Progress, datagram: [u8], receipt: Receipt) -> Text? uses nothing {
   spec audit = progress.audit
   claim never panics
   claim terminates
@@ -141,14 +46,14 @@ pub fn reply_to(progress: Progress, datagram: [u8], saved: [Report] = []) -> Tex
   claim every tag: Tag {
     every request: Request {
       if protocol.carries(datagram, tag, request) and datagram.size >= protocol.max_datagram_size {
-        result == protocol.encode(tag, answer(progress, request, saved))
+        result == protocol.encode(tag, answer(progress, request, receipt))
       }
     }
   }
 
   envelope = try protocol.parse(datagram)
   reply: Reply = if envelope.request is some(request) {
-    answer(progress, request, saved)
+    answer(progress, request, receipt)
   } else {
     :refusal(:bad_request)
   }
@@ -159,7 +64,7 @@ pub fn reply_to(progress: Progress, datagram: [u8], saved: [Report] = []) -> Tex
   if hint.size <= datagram.size { hint } else { none }
 }
 
-fn answer(progress: Progress, request: Request, saved: [Report]) -> Reply {
+fn answer(progress: Progress, request: Request, receipt: Receipt) -> Reply {
   spec audit = progress.audit
 
   // A request is refused as the wrong list's exactly when it's based on a different one.
@@ -217,26 +122,13 @@ fn answer(progress: Progress, request: Request, saved: [Report]) -> Reply {
     result is :answer(lines) and shows_missing(lines, progress, after)
   }
 
-  // A report gets `OK` exactly when it's from its pick's team, and is the one that's saved.
-  claim if request.list == audit.list.fingerprint and request.question is :report(submission) {
-    report = submission.report
-    if is_from_its_team(submission, audit) and saved == [report] and report.number >= 1 {
-      result is :answer(lines)
-        and lines == [["outcome", report.outcome.name, signed_decimal(report.number)]]
-    } else {
-      result is :refusal(_)
-    }
+  claim if request.list == audit.list.fingerprint and request.question is :submit(submission) {
+    reporting.is_answer(result, audit, submission, receipt)
   }
 
-  // A PULLED gets `OK` only if it's from its picks' team, and shows what the save left.
-  claim if request.list == audit.list.fingerprint
-      and request.question is :pulled(seed, team, picks) {
-    if result is :answer(lines) {
-      may_report(audit, seed, team, picks) and tick_off.shows_reports(lines, picks, saved)
-    }
+  claim if result is :refusal(:needs_padding) {
+    request.question is :submit(submission) and submission.update is :pulled(_)
   }
-
-  claim if result is :refusal(:needs_padding) { request.question is :pulled(_, _, _) }
 
   if request.list != progress.audit.list.fingerprint { return :refusal(:wrong_list) }
   match request.question {
@@ -254,24 +146,7 @@ fn answer(progress: Progress, request: Request, saved: [Report]) -> Reply {
       :answer(status(progress.by_route[team - 1], progress.rounds_finished_by(team - 1)))
     :next(_, _) | :todo(_) | :team_status(_) => :refusal(:no_such_team)
     :missing(after) => :answer(missing_page(progress, after))
-    :report(Submission { seed, team, pick, report }) => {
-      if refusal_of(progress, seed, team, [pick]) is some(reason) { return :refusal(reason) }
-      if saved == [report] and report.number >= 1 {
-        :answer([outcome_line(report)])
-      } else {
-        :refusal(:out_of_step)
-      }
-    }
-    :pulled(seed, team, picks) => {
-      if refusal_of(progress, seed, team, picks) is some(reason) { return :refusal(reason) }
-
-      // The save leaves a pick with no report only if this answer wouldn't have fitted.
-      if saved.size == picks.size and not saved.has(reports.unreported) {
-        :answer(tick_off.answer_lines(picks, saved))
-      } else {
-        :refusal(:needs_padding)
-      }
-    }
+    :submit(submission) => reporting.answer(progress, submission, receipt)
   }
 }
 
@@ -340,8 +215,8 @@ fn derivation(progress: Progress, number: Int) -> List<Line> {
   batch = audit.list.batches[location.batch]
   proof audit.every_pick_is_in_a_route(number)
   team = audit.teams.owners.get(location.box) else panic("every box with a pick has an owner")
-  proof name_is_one_field(audit.list.boxes[location.box])
-  proof name_is_one_field(batch.name)
+  proof protocol.name_is_one_field(audit.list.boxes[location.box])
+  proof protocol.name_is_one_field(batch.name)
   proof codec.hex_digits_match_bytes(sample.hash_of(audit.sample.seed, pick.draw))
   [
     ["pick", "{number}"],
@@ -358,16 +233,8 @@ fn derivation(progress: Progress, number: Int) -> List<Line> {
     ["count", location.directions.end.name, "{location.directions.count}"],
     ["round", "{audit.round_of(number)}"],
     ["team", "{team + 1}"],
-    outcome_line(progress.latest[number - 1]),
+    reporting.outcome_line(progress.latest[number - 1]),
   ]
-}
-
-fn outcome_line(report: Report) -> Line {
-  claim result == ["outcome", report.outcome.name, signed_decimal(report.number)]
-  claim protocol.is_one_line(result) and protocol.line_size(result) <= 36
-
-  proof number_is_one_field(report.number)
-  ["outcome", report.outcome.name, "{report.number}"]
 }
 
 // Whether these lines go on from a team's first `done` pulls, and end with a bookmark for the rest.

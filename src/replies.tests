@@ -29,8 +29,8 @@ test "the longest tag, seed, names and numbers leave room for an answer" {
   (verb, rest) = each(requests)
   request = "{verb} {"t".repeat(16)} {codec.hex(progress.audit.list.fingerprint)} {rest}"
   longest = Report { outcome: :missing, number: Int.max_value() }
-  saved = List.filled(if verb == "PULLED" { 10 } else { 1 }, longest)
-  reply = reply_to(progress, request.pad_end(protocol.max_datagram_size), saved)
+  receipt = Receipt { latest: List.filled(if verb == "PULLED" { 10 } else { 1 }, longest) }
+  reply = reply_to(progress, request.pad_end(protocol.max_datagram_size), receipt)
   expect reply is some(text) and text.starts_with("OK")
 }
 
@@ -38,7 +38,7 @@ test "any words after the list's fingerprint get a reply" (verb: u8, first: Int,
   progress = audit_with_long_names()
   name = requests[Int(verb) % requests.size].0
   request = "{name} t1 {codec.hex(progress.audit.list.fingerprint)} {first} {second}"
-  expect reply_to(progress, request) is not none
+  expect reply_to(progress, request, Receipt {}) is not none
 }
 
 test "a fingerprint that's wrong in just one byte is refused" {
@@ -48,8 +48,8 @@ test "a fingerprint that's wrong in just one byte is refused" {
     var other = copy progress.audit.list.fingerprint
     other[at] ^= 1
     request = "{verb} t1 {codec.hex(other)} {rest}".pad_end(protocol.max_datagram_size)
-    expect reply_to(progress, request) == "ERR\tt1\twrong_list\n"
-    expect change_in(progress, request) is none
+    expect reply_to(progress, request, Receipt {}) == "ERR\tt1\twrong_list\n"
+    expect reporting.change_in(progress, request) is none
   }
 }
 
@@ -101,7 +101,8 @@ fn plain_missing(audit: Audit, after: Int, latest: [Report]) -> List<Text> {
 
 fn lines_told(progress: Progress, verb: Str, rest: Str = "") -> List<Text> {
   request = "{verb} t1 {codec.hex(progress.audit.list.fingerprint)} {rest}"
-  reply = reply_to(progress, request.pad_end(protocol.max_datagram_size)) else panic("no reply")
+  reply = reply_to(progress, request.pad_end(protocol.max_datagram_size), Receipt {})
+    else panic("no reply")
   expect reply.starts_with("OK\tt1\n")
   reply.lines()[1..].map(line => line.replace("\t", " "))
 }

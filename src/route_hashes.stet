@@ -5,7 +5,6 @@ import sha256 { Sha256 }
 import ./audit { Audit }
 import ./batch_list { BatchList, Location }
 import ./protocol
-import ./replies
 import ./teams { Pull }
 
 pub type RouteHash = [u8; 32]

@@ -9,11 +9,12 @@ import server/rules
 import server/saved_state
 import server/store
 import ./batch_list { Fingerprint }
+import ./protocol { NamedPicks }
 import ./reports { Report, unreported }
+import ./requests/reporting { Receipt, ReplyLimit }
 import ./route_hashes { RouteHash }
 import ./sample { SampleSize, Seed }
 import ./teams { TeamCount }
-import ./tick_off { TickOff }
 
 // What an audit was begun with.
 pub data Terms { list: Fingerprint, seed: Seed, team_count: TeamCount }

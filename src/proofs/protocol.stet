@@ -1,5 +1,24 @@
-// Splitting a reply at its newlines and tabs gives back what was joined.
+// No name or number holds a tab or a newline, so splitting a reply at those gives back what was
+// joined.
 part of protocol
+
+pub proof fn name_is_one_field(name: Name) {
+  claim is_one_field(name)
+
+  if name.bytes.find_where(b => b == '\t' or b == '\n') is some(at) {
+    utf8_chars_cut(name, at)
+    prove name.char_list()[utf8_chars(name[..at]).size].is_unsafe_to_print()
+  }
+}
+
+pub proof fn number_is_one_field(n: Int) {
+  require 0 <= n <= Int.max_value()
+  claim is_one_field(signed_decimal(n)) and signed_decimal(n).size <= 19
+  claim if n < 1_000_000 { signed_decimal(n).size <= 6 }
+  claim if n < 10_000_000 { signed_decimal(n).size <= 7 }
+
+  number_reads_back(n, 0)
+}
 
 spec fn written(lines: [Line]) -> [u8] { lines.map(line => line.join("\t") + "\n").join("") }
 

@@ -1,24 +1,6 @@
 // Every answer fits in a datagram, and no field of it holds a tab or a newline.
 part of replies
 
-pub proof fn name_is_one_field(name: Name) {
-  claim protocol.is_one_field(name)
-
-  if name.bytes.find_where(b => b == '\t' or b == '\n') is some(at) {
-    utf8_chars_cut(name, at)
-    prove name.char_list()[utf8_chars(name[..at]).size].is_unsafe_to_print()
-  }
-}
-
-proof fn number_is_one_field(n: Int) {
-  require 0 <= n <= Int.max_value()
-  claim protocol.is_one_field(signed_decimal(n)) and signed_decimal(n).size <= 19
-  claim if n < 1_000_000 { signed_decimal(n).size <= 6 }
-  claim if n < 10_000_000 { signed_decimal(n).size <= 7 }
-
-  number_reads_back(n, 0)
-}
-
 proof fn pull_line_is_short(line: [[u8]], audit: Audit, team: Size, pulls: [Pull], at: Int) {
   require team < audit.teams.routes.size
   require shows_pull(line, audit.list, pulls, at) and audit.teams.routes[team].has(pulls[at])
@@ -26,12 +8,12 @@ proof fn pull_line_is_short(line: [[u8]], audit: Audit, team: Size, pulls: [Pull
 
   pull = pulls[at]
   batch = audit.list.batches[pull.location.batch]
-  name_is_one_field(audit.list.boxes[batch.box])  // The box's name is outside text too.
-  name_is_one_field(batch.name)
-  number_is_one_field(pull.pick)
-  number_is_one_field(batch.size)
-  number_is_one_field(pull.location.position)
-  number_is_one_field(pull.location.directions.count)
+  protocol.name_is_one_field(audit.list.boxes[batch.box])  // The box's name is outside text too.
+  protocol.name_is_one_field(batch.name)
+  protocol.number_is_one_field(pull.pick)
+  protocol.number_is_one_field(batch.size)
+  protocol.number_is_one_field(pull.location.position)
+  protocol.number_is_one_field(pull.location.directions.count)
 }
 
 proof fn page_is_sendable(lines: [Line], audit: Audit, team: Size, done: Size) {
@@ -47,9 +29,9 @@ proof fn page_is_sendable(lines: [Line], audit: Audit, team: Size, done: Size) {
   }
 
   prove pulls.sum(line => protocol.line_size(line)) <= 131 * pulls.size
-  number_is_one_field(done)
-  number_is_one_field(end)
-  number_is_one_field(audit.teams.routes[team].size)
+  protocol.number_is_one_field(done)
+  protocol.number_is_one_field(end)
+  protocol.number_is_one_field(audit.teams.routes[team].size)
   prove protocol.is_one_line(lines[0]) and protocol.line_size(lines[0]) <= 25
   prove protocol.is_one_line(lines[lines.size - 1])
     and protocol.line_size(lines[lines.size - 1]) <= 22
@@ -66,7 +48,7 @@ proof fn todo_is_sendable(lines: [Line], progress: Progress, team: Size) {
     protocol.is_one_line(line) and protocol.line_size(line) <= 151
   } by {
     pull_line_is_short(line[..9], progress.audit, team, open, at)
-    number_is_one_field(progress.latest[open[at].pick - 1].number)
+    protocol.number_is_one_field(progress.latest[open[at].pick - 1].number)
   }
 }
 
@@ -108,14 +90,14 @@ proof fn page_follows_its_bookmark(audit: Audit, team: Int, done: Int, step: Exc
   claim protocol.lines_in(step.reply).last() is some(line)
     and line == ["next", pages.bookmark_for(audit, team - 1, end)]
 
-  prove answer(step.progress, step.request, step.saved) is :answer(lines)
+  prove answer(step.progress, step.request, step.receipt) is :answer(lines)
     and shows_page(lines, audit, team - 1, done)
   reply_is_the_answer(audit, step)
 }
 
 proof fn reply_is_the_answer(audit: Audit, step: Exchange) {
   require step.is_with(audit)
-  claim if answer(step.progress, step.request, step.saved) is :answer(lines) {
+  claim if answer(step.progress, step.request, step.receipt) is :answer(lines) {
     protocol.lines_in(step.reply) == [["OK", step.tag]] + lines
   } else {
     protocol.lines_in(step.reply).size == 1

@@ -14,8 +14,8 @@ proof fn line_reads_back(audit: Audit, team: Size, at: Size) {
   claim fields[0].parse_digits(10) == team + 1 and fields[1].parse_digits(10) == at + 1
 
   batch = audit.list.batches[pull.location.batch]
-  replies.name_is_one_field(audit.list.boxes[batch.box])
-  replies.name_is_one_field(batch.name)
+  protocol.name_is_one_field(audit.list.boxes[batch.box])
+  protocol.name_is_one_field(batch.name)
   protocol.fields_read_back(fields)
 }
 

@@ -42,48 +42,48 @@ fn State.latest_reports(self, picks: [Int]) -> List<Report> {
   picks.map(pick => @latest_report(pick))
 }
 
-// Returns the latest report of each named pick, once they've been ticked off.
-fn State.tick_off(edit self, tick_off: TickOff) -> List<Report> {
-  after = tick_off.applied_to(@latest_reports(tick_off.picks))
-  for at, pick in tick_off.picks {
-    invariant every done in 0..at { @latest_report(tick_off.picks[done]) == after[done] }
+// Keeps the reports that a PULLED makes.
+fn State.offer_pulled(edit self, picks: NamedPicks, limit: ReplyLimit) -> Receipt {
+  receipt = reporting.tick_off(picks, @latest_reports(picks), limit)
+  for at, pick in picks {
+    invariant every done in 0..at { @latest_report(picks[done]) == receipt.latest[done] }
     invariant every other: Int {
-      tick_off.picks[..at].has(other) or @latest_report(other) == (old self).latest_report(other)
+      picks[..at].has(other) or @latest_report(other) == (old self).latest_report(other)
     }
 
-    _ = @offer_report(pick, after[at])
+    _ = @offer_report(pick, receipt.latest[at])
   }
 
-  after
+  receipt
 }
 
-// Saves all of a PULLED's reports in one change. Returns each named pick's latest, once it's on
-// disk.
-pub fn save_tick_off(tick_off: TickOff) -> List<Report> {
+// Saves all of a PULLED's reports in one change, and returns once they're on disk.
+pub fn save_pulled(picks: NamedPicks, limit: ReplyLimit) -> Receipt {
   // The store saves a change whole or not at all, and there's only one.
-  claim saved_state.Database<State>.change<List<Report>>.calls.size <= 1
+  claim saved_state.Database<State>.change<Receipt>.calls.size <= 1
   claim if succeeds {
-    (last saved_state.Database<State>.change<List<Report>>(_, _, _) returned latest
-        and result == latest)
+    (last saved_state.Database<State>.change<Receipt>(_, _, _) returned receipt
+        and result == receipt)
       or (last saved_state.Database<State>.state(_) returned state
-        and result == state.latest_reports(tick_off.picks)
-        and result == tick_off.applied_to(result))
+        and result.latest == state.latest_reports(picks)
+        and result == reporting.tick_off(picks, result.latest, limit))
   }
 
   // One that changes nothing is answered even while the disk is failing.
-  on_disk = database.state().latest_reports(tick_off.picks)
-  if tick_off.applied_to(on_disk) == on_disk { return on_disk }
+  on_disk = database.state().latest_reports(picks)
+  planned = reporting.tick_off(picks, on_disk, limit)
+  if planned.latest == on_disk { return planned }
 
   // It's worked out again here, since another report may have been saved first.
   database.change(rules.no_caller(), (state, _) => {
-    claim result == tick_off.applied_to((old state).latest_reports(tick_off.picks))
-      and result == state.latest_reports(tick_off.picks)
+    claim result == reporting.tick_off(picks, (old state).latest_reports(picks), limit)
+      and result.latest == state.latest_reports(picks)
 
     // It never changes a pick that it doesn't name, or one that's missing. However late it comes,
     // it undoes no report.
     claim every pick: Int {
       earlier = (old state).latest_report(pick)
-      if not tick_off.picks.has(pick) or earlier.outcome is :missing or earlier.number >= 1 {
+      if not picks.has(pick) or earlier.outcome is :missing or earlier.number >= 1 {
         state.latest_report(pick) == earlier
       }
     }
@@ -92,6 +92,6 @@ pub fn save_tick_off(tick_off: TickOff) -> List<Report> {
       and state.round_sizes == old state.round_sizes
       and state.route_hashes == old state.route_hashes
 
-    state.tick_off(tick_off)
+    state.offer_pulled(picks, limit)
   })
 }

@@ -14,8 +14,8 @@ test "ticking off gives each named pick its first report, and leaves the rest al
   (pulled, kept) = (Report { outcome: :pulled, number: 1 }, before.latest_report(3))
   var state = copy before
   for _ in 0..2 {
-    expect state.tick_off(TickOff { picks: [9, 3, 1], tag: "t1", request_size: 1400 })
-      == [pulled, kept, pulled]
+    expect state.offer_pulled([9, 3, 1], ReplyLimit { tag: "t1", max_size: 1400 })
+      == Receipt { latest: [pulled, kept, pulled] }
     expect state.reports.all().to_list() == [(1, pulled), (3, kept), (9, pulled)]
     expect not breaks_a_rule(state, before)
   }
