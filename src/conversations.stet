@@ -50,7 +50,7 @@ pub proof fn pages_give_the_route(audit: Audit, team: Int, walk: [Exchange]) {
   given = walk.flat_map(step => step.pulls())
   claim given.size <= route.size
   claim every at, line in given { shows_pull(line, audit.list, route, at) }
-  claim bookmark_after(walk) == pages.bookmark_for(audit, team - 1, given.size)
+  claim bookmark_after(walk) == bookmarks.bookmark_for(audit, team - 1, given.size)
 
   // It gets to the end, and it's shown an empty page only then.
   claim given.size >= min(walk.size, route.size)
@@ -88,8 +88,8 @@ pub proof fn next_and_pick_agree(audit: Audit, team: Int, next: Exchange, at: In
   reply_is_the_answer(audit, next)
   if next.request.question is :next(_, bookmark) {
     prove 1 <= team <= audit.teams.routes.size
-    prove pages.pulls_done(audit, team - 1, bookmark) is not none
-    if pages.pulls_done(audit, team - 1, bookmark) is some(done) {
+    prove bookmarks.pulls_done(audit, team - 1, bookmark) is not none
+    if bookmarks.pulls_done(audit, team - 1, bookmark) is some(done) {
       page_follows_its_bookmark(audit, team, done, next)
       prove shows_pull(pull, audit.list, audit.teams.routes[team - 1], done + at)
       number_reads_back(audit.teams.routes[team - 1][done + at].pick, 0)

@@ -6,6 +6,7 @@ import codec
 import sha256
 import ./audit { Audit }
 import ./batch_list { BatchList }
+import ./bookmarks
 import ./checklist { Checklist }
 import ./pages
 import ./progress { Place, Progress }
@@ -84,7 +85,7 @@ fn answer(progress: Progress, request: Request, receipt: Receipt) -> Reply {
   // A team gets the page that follows its bookmark, and no page for any other bookmark.
   claim if request.list == audit.list.fingerprint and request.question is :next(team, bookmark) {
     if 1 <= team <= audit.teams.routes.size {
-      match pages.pulls_done(audit, team - 1, bookmark) {
+      match bookmarks.pulls_done(audit, team - 1, bookmark) {
         some(done) => result is :answer(lines) and shows_page(lines, audit, team - 1, done)
         none => result is :refusal(:bad_bookmark)
       }
@@ -137,7 +138,7 @@ fn answer(progress: Progress, request: Request, receipt: Receipt) -> Reply {
     :pick(_) => :refusal(:no_such_pick)
     :next(team, bookmark) if progress.has_team(team) => {
       done =
-        pages.pulls_done(progress.audit, team - 1, bookmark) else return :refusal(:bad_bookmark)
+        bookmarks.pulls_done(progress.audit, team - 1, bookmark) else return :refusal(:bad_bookmark)
       :answer(page(progress.audit, team - 1, done))
     }
     :todo(team) if progress.has_team(team) => :answer(todo_page(progress, team - 1))
@@ -244,7 +245,7 @@ spec fn shows_page(lines: [Line], audit: Audit, team: Int, done: Int) -> Bool {
   0 <= done <= end <= min(done + 10, route.size)
     and (end > done or done == route.size)
     and lines[0] == ["progress", signed_decimal(done), signed_decimal(route.size)]
-    and lines[lines.size - 1] == ["next", pages.bookmark_for(audit, team, end)]
+    and lines[lines.size - 1] == ["next", bookmarks.bookmark_for(audit, team, end)]
     and every at in done..end { shows_pull(lines[1 + at - done], audit.list, route, at) }
 }
 
@@ -284,7 +285,7 @@ fn page(audit: Audit, team: Size, done: Size) -> List<Line> {
     lines.push(pull_line(audit.list, route, at))
   }
 
-  lines.push(["next", pages.bookmark(audit, team, end)])
+  lines.push(["next", bookmarks.bookmark(audit, team, end)])
   lines
 }
 

@@ -81,14 +81,14 @@ proof fn open_places_have_open_pulls(
 proof fn page_follows_its_bookmark(audit: Audit, team: Int, done: Int, step: Exchange) {
   require 1 <= team <= audit.teams.routes.size and 0 <= done <= audit.teams.routes[team - 1].size
   require step.is_with(audit)
-    and step.asks_for_page(team, pages.bookmark_for(audit, team - 1, done))
+    and step.asks_for_page(team, bookmarks.bookmark_for(audit, team - 1, done))
 
   route = audit.teams.routes[team - 1]
   end = done + step.pulls().size
   claim end <= route.size and (end > done or done == route.size)
   claim every at, line in step.pulls() { shows_pull(line, audit.list, route, done + at) }
   claim protocol.lines_in(step.reply).last() is some(line)
-    and line == ["next", pages.bookmark_for(audit, team - 1, end)]
+    and line == ["next", bookmarks.bookmark_for(audit, team - 1, end)]
 
   prove answer(step.progress, step.request, step.receipt) is :answer(lines)
     and shows_page(lines, audit, team - 1, done)

@@ -1,5 +1,5 @@
 // Each fact in a bookmark's check can be read back out of the text that's hashed.
-part of pages
+part of bookmarks
 
 proof fn checked_text_reads_back(audit: Audit, team: Size, done: Size) {
   require team < audit.teams.routes.size and 1 <= done <= audit.teams.routes[team].size
