@@ -1,4 +1,7 @@
-// Cuts a team's route into pages.
+// What NEXT's and TODO's pages share: where a page ends, and the line for each pull.
+import ./audit { Audit }
+import ./batch_list { BatchList }
+import ./protocol { Line }
 import ./teams { Pull }
 
 const page_size = 10
@@ -45,4 +48,55 @@ pub fn page_end(route: [Pull], done: Size, max_pulls: Size = page_size) -> Size 
   }
 
   limit
+}
+
+pub spec fn shows_pull(line: [[u8]], list: BatchList, route: [Pull], at: Int) -> Bool {
+  pull = route.get(at) else return false
+  location = pull.location
+  batch = list.batches.get(location.batch) else return false
+  box = list.boxes.get(batch.box) else return false
+  line == [
+    "pull",
+    signed_decimal(pull.pick),
+    box,
+    batch.name,
+    signed_decimal(batch.size),
+    signed_decimal(location.position),
+    location.directions.end.name,
+    signed_decimal(location.directions.count),
+    if is_last_from_box(route, at) { "close" } else { "keep" },
+  ]
+}
+
+pub fn pull_line(list: BatchList, route: [Pull], at: Size) -> Line {
+  require at < route.size
+
+  location = route[at].location
+  batch = list.batches[location.batch]
+  [
+    "pull",
+    "{route[at].pick}",
+    list.boxes[location.box],
+    batch.name,
+    "{batch.size}",
+    "{location.position}",
+    location.directions.end.name,
+    "{location.directions.count}",
+    if closes_box(route, at) { "close" } else { "keep" },
+  ]
+}
+
+pub proof fn pull_line_is_short(line: [[u8]], audit: Audit, team: Size, pulls: [Pull], at: Int) {
+  require team < audit.teams.routes.size
+  require shows_pull(line, audit.list, pulls, at) and audit.teams.routes[team].has(pulls[at])
+  claim protocol.is_one_line(line) and protocol.line_size(line) <= 131
+
+  pull = pulls[at]
+  batch = audit.list.batches[pull.location.batch]
+  protocol.name_is_one_field(audit.list.boxes[batch.box])  // The box's name is outside text too.
+  protocol.name_is_one_field(batch.name)
+  protocol.number_is_one_field(pull.pick)
+  protocol.number_is_one_field(batch.size)
+  protocol.number_is_one_field(pull.location.position)
+  protocol.number_is_one_field(pull.location.directions.count)
 }

@@ -1,6 +1,6 @@
 // Works out the reply to a datagram. Nothing here changes any state. A report is saved first, by
 // live.stet.
-part conversations, outcome_pages, proofs/replies
+part conversations, outcome_pages, proofs/conversations
 
 import codec
 import sha256
@@ -8,11 +8,13 @@ import ./audit { Audit }
 import ./batch_list { BatchList }
 import ./bookmarks
 import ./checklist { Checklist }
-import ./pages
+import ./pages { shows_pull }
 import ./progress { Place, Progress }
 import ./protocol { Line, Reply, Request, Tag }
 import ./reports { Outcome, Report }
+import ./requests/next { shows_page }
 import ./requests/reporting { Change, Receipt }
+import ./requests/todo { open_pulls, shows_open_pull }
 import ./sample
 import ./teams { Pull }
 
@@ -82,25 +84,12 @@ fn answer(progress: Progress, request: Request, receipt: Receipt) -> Reply {
     }
   }
 
-  // A team gets the page that follows its bookmark, and no page for any other bookmark.
   claim if request.list == audit.list.fingerprint and request.question is :next(team, bookmark) {
-    if 1 <= team <= audit.teams.routes.size {
-      match bookmarks.pulls_done(audit, team - 1, bookmark) {
-        some(done) => result is :answer(lines) and shows_page(lines, audit, team - 1, done)
-        none => result is :refusal(:bad_bookmark)
-      }
-    } else {
-      result is :refusal(:no_such_team)
-    }
+    next.is_answer(result, audit, team, bookmark)
   }
 
-  // Each team is told its own open picks and counts.
   claim if request.list == audit.list.fingerprint and request.question is :todo(team) {
-    if 1 <= team <= audit.teams.routes.size {
-      result is :answer(lines) and shows_todo(lines, progress, team - 1)
-    } else {
-      result is :refusal(:no_such_team)
-    }
+    todo.is_answer(result, progress, team)
   }
 
   claim if request.list == audit.list.fingerprint and request.question is :team_status(team) {
@@ -136,16 +125,12 @@ fn answer(progress: Progress, request: Request, receipt: Receipt) -> Reply {
     :info => :answer(summary(progress.audit))
     :pick(number) if progress.has_pick(number) => :answer(derivation(progress, number))
     :pick(_) => :refusal(:no_such_pick)
-    :next(team, bookmark) if progress.has_team(team) => {
-      done =
-        bookmarks.pulls_done(progress.audit, team - 1, bookmark) else return :refusal(:bad_bookmark)
-      :answer(page(progress.audit, team - 1, done))
-    }
-    :todo(team) if progress.has_team(team) => :answer(todo_page(progress, team - 1))
+    :next(team, bookmark) => next.answer(progress, team, bookmark)
+    :todo(team) => todo.answer(progress, team)
     :status => :answer(status(progress.by_pick, progress.rounds_finished()))
     :team_status(team) if progress.has_team(team) =>
       :answer(status(progress.by_route[team - 1], progress.rounds_finished_by(team - 1)))
-    :next(_, _) | :todo(_) | :team_status(_) => :refusal(:no_such_team)
+    :team_status(_) => :refusal(:no_such_team)
     :missing(after) => :answer(missing_page(progress, after))
     :submit(submission) => reporting.answer(progress, submission, receipt)
   }
@@ -235,74 +220,5 @@ fn derivation(progress: Progress, number: Int) -> List<Line> {
     ["round", "{audit.round_of(number)}"],
     ["team", "{team + 1}"],
     reporting.outcome_line(progress.latest[number - 1]),
-  ]
-}
-
-// Whether these lines go on from a team's first `done` pulls, and end with a bookmark for the rest.
-spec fn shows_page(lines: [Line], audit: Audit, team: Int, done: Int) -> Bool {
-  route = audit.teams.routes.get(team) else return false
-  end = done + lines.size - 2
-  0 <= done <= end <= min(done + 10, route.size)
-    and (end > done or done == route.size)
-    and lines[0] == ["progress", signed_decimal(done), signed_decimal(route.size)]
-    and lines[lines.size - 1] == ["next", bookmarks.bookmark_for(audit, team, end)]
-    and every at in done..end { shows_pull(lines[1 + at - done], audit.list, route, at) }
-}
-
-spec fn shows_pull(line: [[u8]], list: BatchList, route: [Pull], at: Int) -> Bool {
-  pull = route.get(at) else return false
-  location = pull.location
-  batch = list.batches.get(location.batch) else return false
-  box = list.boxes.get(batch.box) else return false
-  line == [
-    "pull",
-    signed_decimal(pull.pick),
-    box,
-    batch.name,
-    signed_decimal(batch.size),
-    signed_decimal(location.position),
-    location.directions.end.name,
-    signed_decimal(location.directions.count),
-    if pages.is_last_from_box(route, at) { "close" } else { "keep" },
-  ]
-}
-
-fn page(audit: Audit, team: Size, done: Size) -> List<Line> {
-  require team < audit.teams.routes.size and done <= audit.teams.routes[team].size
-  claim shows_page(result, audit, team, done)
-  claim protocol.is_sendable(result) by { page_is_sendable(result, audit, team, done) }
-
-  route = audit.teams.routes[team]
-  end = pages.page_end(route, done)
-  var lines: List<Line> = [["progress", "{done}", "{route.size}"]]
-  for at in done..end {
-    invariant lines.size == 1 + at - done
-      and lines[0] == ["progress", signed_decimal(done), signed_decimal(route.size)]
-    invariant every shown in done..at {
-      shows_pull(lines[1 + shown - done], audit.list, route, shown)
-    }
-
-    lines.push(pull_line(audit.list, route, at))
-  }
-
-  lines.push(["next", bookmarks.bookmark(audit, team, end)])
-  lines
-}
-
-fn pull_line(list: BatchList, route: [Pull], at: Size) -> Line {
-  require at < route.size
-
-  location = route[at].location
-  batch = list.batches[location.batch]
-  [
-    "pull",
-    "{route[at].pick}",
-    list.boxes[location.box],
-    batch.name,
-    "{batch.size}",
-    "{location.position}",
-    location.directions.end.name,
-    "{location.directions.count}",
-    if pages.closes_box(route, at) { "close" } else { "keep" },
   ]
 }
