@@ -126,7 +126,7 @@ pub proof fn pulled_is_answered_as_saved(
   progress: Progress,
   datagram: [u8],
   change: Change,
-  picks: protocol.NamedPicks,
+  picks: NamedPicks,
   before: [Report],
 ) {
   require datagram.size <= protocol.max_datagram_size and before.size == picks.size

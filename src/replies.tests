@@ -1,6 +1,7 @@
-import ./batch_list { Location }
+import ./batch_list { BatchList, Location }
 import ./fixtures { audit_of }
 import ./reports { Outcome }
+import ./teams { Pull }
 
 fn audit_with_long_names() -> Progress {
   name = "n".repeat(40)

@@ -1,35 +1,19 @@
-// The answers to STATUS and MISSING. They agree with each other and with PICK, since a
-// Progress's checklists always agree with its reports.
-part of replies
+// MISSING: a page of the picks whose ballots can't be found.
+import ../audit { Audit }
+import ../checklist
+import ../progress { Place, Progress }
+import ../protocol { Line, Reply }
 
-const missing_page_size = 10
+const page_size = 10
 
-// Whether these lines count some picks' outcomes, and say how many rounds their routes have
-// finished.
-spec fn shows_status(
-  lines: [Line],
-  progress: Progress,
-  outcomes: [Outcome],
-  routes: [List<Pull>],
-) -> Bool {
-  lines.size == 4
-    and lines[0] == ["pulled", signed_decimal(outcomes.count(outcome => outcome == :pulled))]
-    and lines[1] == ["missing", signed_decimal(outcomes.count(outcome => outcome == :missing))]
-    and lines[2] == ["open", signed_decimal(outcomes.count(outcome => outcome == :open))]
-    and any rounds: Int {
-      progress.has_finished(routes, rounds) and lines[3] == ["finished", signed_decimal(rounds)]
-    }
+pub spec fn is_answer(reply: Reply, progress: Progress, after: Int) -> Bool {
+  reply is :answer(lines) and shows_missing(lines, progress, after)
 }
 
-fn status(checklist: Checklist, rounds_finished: Int) -> List<Line> {
-  claim protocol.is_sendable(result)
+pub fn answer(progress: Progress, after: Int) -> Reply {
+  claim is_answer(result, progress, after)
 
-  [
-    ["pulled", "{checklist.count(:pulled)}"],
-    ["missing", "{checklist.count(:missing)}"],
-    ["open", "{checklist.count(:open)}"],
-    ["finished", "{rounds_finished}"],
-  ]
+  :answer(page(progress, after))
 }
 
 // Whether these lines are the first ten missing picks above `after`, or as many as there are.
@@ -58,12 +42,12 @@ spec fn shows_missing_pick(line: [[u8]], audit: Audit, number: Int) -> Bool {
   }
 }
 
-fn missing_page(progress: Progress, after: Int) -> List<Line> {
+fn page(progress: Progress, after: Int) -> List<Line> {
   claim shows_missing(result, progress, after)
   claim protocol.is_sendable(result)
 
   // Picks are numbered from 1, so the one after `after` has that index.
-  indexes = progress.by_pick.find(:missing, missing_page_size, from: after)
+  indexes = progress.by_pick.find(:missing, page_size, from: after)
   indexes.map(index => missing_line(progress, index))
 }
 
