@@ -1,10 +1,16 @@
 // What NEXT's and TODO's pages share: where a page ends, and the line for each pull.
 import ./audit { Audit }
 import ./batch_list { BatchList }
+import ./names { max_name_size }
 import ./protocol { Line }
 import ./teams { Pull }
 
 const page_size = 10
+
+// The longest that a `pull` line can be, with its two names. No sample or batch is over a million,
+// and no count goes past the middle of its stack.
+pub const max_pull_line_size =
+  "pull 1000000 1000000 1000000 bottom 500000 close\n".size + 2 * (max_name_size + 1)
 
 // Whether no later pull in the route is from this one's box in this one's round.
 pub spec fn is_last_from_box(route: [Pull], at: Int) -> Bool {
@@ -89,7 +95,7 @@ pub fn pull_line(list: BatchList, route: [Pull], at: Size) -> Line {
 pub proof fn pull_line_is_short(line: [[u8]], audit: Audit, team: Size, pulls: [Pull], at: Int) {
   require team < audit.teams.routes.size
   require shows_pull(line, audit.list, pulls, at) and audit.teams.routes[team].has(pulls[at])
-  claim protocol.is_one_line(line) and protocol.line_size(line) <= 131
+  claim protocol.is_one_line(line) and protocol.line_size(line) <= max_pull_line_size
 
   pull = pulls[at]
   batch = audit.list.batches[pull.location.batch]

@@ -9,9 +9,15 @@ import ./reports { Outcome, Report }
 // This fits in one Ethernet or Wi-Fi frame.
 pub const max_datagram_size = 1400
 
+// The digits in the largest Int.
+pub const max_number_size = "9223372036854775807".size
+
+const max_tag_size = 16
+
 // A client's label for a request. The reply repeats it, so that a late reply can't be mistaken for
 // the answer to a newer request.
-pub type Tag = Text where 1 <= it.size <= 16 and it.bytes.all(b => b.is_letter() or b.is_digit())
+pub type Tag = Text
+  where 1 <= it.size <= max_tag_size and it.bytes.all(b => b.is_letter() or b.is_digit())
 
 // The picks in a PULLED: one to ten numbers, none of them twice.
 pub type NamedPicks = List<Int>
@@ -226,7 +232,7 @@ pub spec fn line_size(line: [[u8]]) -> Int { line.sum(field => field.size + 1) }
 // Whether a client reads these lines back as they are, and they fit beside the longest tag.
 pub spec fn is_sendable(lines: [Line]) -> Bool {
   (every line in lines { is_one_line(line) })
-    and 20 + lines.sum(line => line_size(line)) <= max_datagram_size
+    and "OK\t\n".size + max_tag_size + lines.sum(line => line_size(line)) <= max_datagram_size
 }
 
 pub fn encode(tag: Tag, reply: Reply) -> Text {

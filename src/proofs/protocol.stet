@@ -13,7 +13,7 @@ pub proof fn name_is_one_field(name: Name) {
 
 pub proof fn number_is_one_field(n: Int) {
   require 0 <= n <= Int.max_value()
-  claim is_one_field(signed_decimal(n)) and signed_decimal(n).size <= 19
+  claim is_one_field(signed_decimal(n)) and signed_decimal(n).size <= max_number_size
   claim if n < 1_000_000 { signed_decimal(n).size <= 6 }
   claim if n < 10_000_000 { signed_decimal(n).size <= 7 }
 

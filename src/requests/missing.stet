@@ -1,10 +1,16 @@
 // MISSING: a page of the picks whose ballots can't be found.
 import ../audit { Audit }
 import ../checklist
+import ../names { max_name_size }
 import ../progress { Place, Progress }
 import ../protocol { Line, Reply }
 
 const page_size = 10
+
+// The longest that a line can be, with its two names and its team. No sample or batch is over a
+// million.
+const max_line_size =
+  "missing 1000000 1000000\n".size + 2 * (max_name_size + 1) + protocol.max_number_size + 1
 
 pub spec fn is_answer(reply: Reply, progress: Progress, after: Int) -> Bool {
   reply is :answer(lines) and shows_missing(lines, progress, after)
@@ -54,7 +60,7 @@ fn page(progress: Progress, after: Int) -> List<Line> {
 fn missing_line(progress: Progress, index: Size) -> Line {
   require index < progress.places.size
   claim shows_missing_pick(result, progress.audit, index + 1)
-  claim protocol.is_one_line(result) and protocol.line_size(result) <= 131
+  claim protocol.is_one_line(result) and protocol.line_size(result) <= max_line_size
 
   Place { team, at } = progress.places[index]
   location = progress.audit.teams.routes[team][at].location

@@ -1,9 +1,13 @@
 // NEXT: the page of a team's route that follows a bookmark.
 import ../audit { Audit }
 import ../bookmarks
-import ../pages { pull_line, shows_pull }
+import ../pages { max_pull_line_size, pull_line, shows_pull }
 import ../progress { Progress }
 import ../protocol { Line, Reply }
+
+// The longest that a page's first and last lines can be, since no sample is over a million.
+const max_progress_line_size = "progress 1000000 1000000\n".size
+const max_next_line_size = "next 1000000-ffffffff\n".size
 
 // A team gets the page that follows its bookmark, and no page for any other bookmark.
 pub spec fn is_answer(reply: Reply, audit: Audit, team: Int, bookmark: Str) -> Bool {
@@ -63,16 +67,16 @@ proof fn page_is_sendable(lines: [Line], audit: Audit, team: Size, done: Size) {
   pulls = lines[1..lines.size - 1]
   end = done + pulls.size
   prove every at, line in pulls {
-    protocol.is_one_line(line) and protocol.line_size(line) <= 131
+    protocol.is_one_line(line) and protocol.line_size(line) <= max_pull_line_size
   } by {
     pages.pull_line_is_short(line, audit, team, audit.teams.routes[team], done + at)
   }
 
-  prove pulls.sum(line => protocol.line_size(line)) <= 131 * pulls.size
+  prove pulls.sum(line => protocol.line_size(line)) <= max_pull_line_size * pulls.size
   protocol.number_is_one_field(done)
   protocol.number_is_one_field(end)
   protocol.number_is_one_field(audit.teams.routes[team].size)
-  prove protocol.is_one_line(lines[0]) and protocol.line_size(lines[0]) <= 25
+  prove protocol.is_one_line(lines[0]) and protocol.line_size(lines[0]) <= max_progress_line_size
   prove protocol.is_one_line(lines[lines.size - 1])
-    and protocol.line_size(lines[lines.size - 1]) <= 22
+    and protocol.line_size(lines[lines.size - 1]) <= max_next_line_size
 }

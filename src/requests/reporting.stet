@@ -151,9 +151,11 @@ pub fn answer(progress: Progress, submission: Submission, receipt: Receipt) -> R
   }
 }
 
+const max_outcome_line_size = "outcome missing \n".size + protocol.max_number_size
+
 pub fn outcome_line(report: Report) -> Line {
   claim result == ["outcome", report.outcome.name, signed_decimal(report.number)]
-  claim protocol.is_one_line(result) and protocol.line_size(result) <= 36
+  claim protocol.is_one_line(result) and protocol.line_size(result) <= max_outcome_line_size
 
   proof protocol.number_is_one_field(report.number)
   ["outcome", report.outcome.name, "{report.number}"]

@@ -8,6 +8,9 @@ import ../teams { Pull }
 
 const page_size = 8
 
+// A line is one of NEXT's, and then the pick's count of reports.
+const max_line_size = pages.max_pull_line_size + protocol.max_number_size + 1
+
 // Each team is told its own open picks.
 pub spec fn is_answer(reply: Reply, progress: Progress, team: Int) -> Bool {
   if 1 <= team <= progress.audit.teams.routes.size {
@@ -105,7 +108,7 @@ proof fn page_is_sendable(lines: [Line], progress: Progress, team: Size) {
   open = open_pulls(route, progress.latest)
   pulls = lines[1..]
   prove every at, line in pulls {
-    protocol.is_one_line(line) and protocol.line_size(line) <= 151
+    protocol.is_one_line(line) and protocol.line_size(line) <= max_line_size
   } by {
     pages.pull_line_is_short(line[..9], progress.audit, team, open, at)
     protocol.number_is_one_field(progress.latest[open[at].pick - 1].number)
