@@ -69,6 +69,7 @@ fn missing_line(progress: Progress, index: Size) -> Line {
   proof protocol.name_is_one_field(list.batches[location.batch].name)
   proof protocol.number_is_one_field(index + 1)
   proof protocol.number_is_one_field(location.position)
+  proof protocol.number_is_one_field(team + 1)
   [
     "missing",
     "{index + 1}",
