@@ -1,4 +1,4 @@
-// TODO: the first page of a team's open picks.
+// The TODO request: the first page of a team's open picks.
 import ../checklist
 import ../pages { pull_line, shows_pull }
 import ../progress { Progress }
