@@ -35,7 +35,12 @@ fn plain_form(name: Str) -> Text {
 
   // NFKD makes styled letters plain, and splits each accent from the character that it's on.
   for c in unicode.nfkd(name).chars {
-    if not unicode.is_default_ignorable(c) { add_character(edit plain, plain_style(c)) }
+    if unicode.is_default_ignorable(c) { continue }
+    if c == acute_accent or c == dot_above {
+      add_accent(edit plain, c)
+    } else {
+      plain.push_char(plain_style(c))
+    }
   }
 
   plain
@@ -54,18 +59,19 @@ fn plain_style(c: Char) -> Char {
 const acute_accent: Char = '\u{301}'
 const dot_above: Char = '\u{307}'
 
-// Adds a character to a plain form. The apostrophe ´ and the letter İ can't be in `plain_style`,
-// because NFKD splits each of them in two, so they're recognized here by their second halves.
-fn add_character(edit plain: Text, c: Char) {
-  if c == acute_accent and plain.ends_with(" ") {
+// The apostrophe ´ and the letter İ can't be in `plain_style`, because NFKD splits each of them in
+// two. So they're recognized here, by the accent that's their second half.
+fn add_accent(edit plain: Text, accent: Char) {
+  if accent == acute_accent and plain.ends_with(" ") {
     // ´ arrives as a space and an accent, and one apostrophe takes the place of both.
     _ = plain.pop()
     plain.push('\'')
-  } else if c == dot_above and unicode.trim_where(plain, is_accent).ends_with("i") {
-    // İ arrives as an i and a dot, perhaps with other accents between them. The dot is left out.
-  } else {
-    plain.push_char(c)
+    return
   }
+
+  // İ arrives as an i and a dot, perhaps with other accents between them. The dot is left out.
+  is_dot_on_i = accent == dot_above and unicode.trim_where(plain, is_accent).ends_with("i")
+  if not is_dot_on_i { plain.push_char(accent) }
 }
 
 fn is_accent(c: Char) -> Bool { unicode.category(c) is :nonspacing_mark }
